@@ -1,0 +1,45 @@
+fn read(text: Str) -> List<F32> {
+  var reader = Reader.new()
+  for line in text.lines() { reader.add_line(line) }
+  reader.finish(8000).samples
+}
+
+test "samples are separated by lines, spaces or commas, and may be in brackets" {
+  text = each(
+    "1\n-0.5\n2e3\n",
+    "1 -0.5\t2000",
+    "1, -0.5,\r\n+2000",
+    "[1, -0.5, 2000]",
+    "# take 2\n[\n  1,\n  -.5,  # a click\n\n  2000\n]\n",
+  )
+  expect read(text) == [1.0, -0.5, 2000.0]
+}
+
+test "what isn't a finite number is refused, with its line" {
+  word = each("left", "nan", "inf", "1e99", "1.2.3", "0x10", "[2", "2]")
+  expect read("1\n\n{word}\n") fails Problem.not_a_sample(3)
+}
+
+test "a list of lists, or one that's cut short, is refused" {
+  expect read("[[1, 2], [3, 4]]") fails Problem.not_a_sample(1)
+  expect read("[1]\n[2]") fails Problem.not_a_sample(2)
+  expect read("[1, 2, 3") fails Problem.unmatched_bracket
+}
+
+test "two columns are refused" {
+  expect read("# left right\n1 2\n3 4\n") fails Problem.two_columns
+  expect read("0,5\n0,25\n") fails Problem.two_columns
+  expect read("1 2").size == 2
+  expect read("1 2 3\n4 5").size == 5
+}
+
+test "an empty list is refused" {
+  expect read(each("", "\n", "[]", "# no")) fails Problem.no_samples
+}
+
+test "what's written reads back" (first: i16, others: List<i16>, on_one_line: Bool) {
+  var numbers = others
+  numbers.insert(0, first)
+  text = numbers.map(number => "{number}").join(if on_one_line { ", " } else { "\n" })
+  expect read(text) == numbers.map(number => F32(number))
+}
