@@ -2,6 +2,7 @@
 import cli
 import io
 import system
+import ./frames
 import ./samples { Rate, Recording }
 
 // Turns a solo fiddle recording into notes, keeping its ornaments and the player's own tuning.
@@ -18,6 +19,11 @@ fn read_recording(options: Options) -> Recording {
   reader.finish(options.rate)
 }
 
+fn summary(analyzed: [frames.Frame]) -> Text {
+  repeating = analyzed.count(frame => frame.dips.any(dip => dip.is_clear()))
+  "{repeating} of {analyzed.size} frames repeat\n"
+}
+
 fn report_error(exit_code: u8, message: Str) -> u8 {
   io.report(exit_code, "fiddle: {system.unquoted_line(message)}")
 }
@@ -31,7 +37,7 @@ fn main() -> u8 {
     }
   }
 
-  output = "{recording.samples.size} samples at {recording.rate} Hz\n"
+  output = summary(frames.analyze(recording))
   io.with_stdout(add => add(output)) catch e {
     return report_error(3, "the output is incomplete: {e}")
   }

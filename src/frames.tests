@@ -1,0 +1,61 @@
+import ./sounds { Player }
+
+fn middle_frame(recording: Recording) -> Frame {
+  frames = analyze(recording)
+  frames[frames.size / 2]
+}
+
+fn clear_pitches(frame: Frame) -> List<Int> {
+  frame.dips.filter(dip => dip.is_clear()).map(dip => Int(dip.pitch))
+}
+
+fn tone(note: F64, rate: samples.Rate = 44_100) -> Recording {
+  var player = Player(rate)
+  player.play(note, 35)
+  player.recording()
+}
+
+test "there's a frame for each 5 ms that has begun" {
+  (size, count) = each((0, 0), (1, 1), (220, 1), (221, 2), (441, 2), (442, 3))
+  expect analyze(Recording { samples: List.filled(size, F32(0)), rate: 44_100 }).size == count
+}
+
+test "the first clear dip is within two cents, from a tuned-down G string to the top of the E" {
+  cents = each(5200, 5500, 6213, 6900, 7250, 7600, 8287, 8600, 9300)
+  found = clear_pitches(middle_frame(tone(F64(cents) / 100.0)))[0]
+  expect (found - cents).abs() <= 2
+}
+
+test "a wave also repeats at each multiple of its period" {
+  expect clear_pitches(middle_frame(tone(76.0))) == [7600, 6400, 5698, 5200]
+}
+
+test "a missing fundamental is still heard" {
+  var player = Player(44_100)
+  player.play_shaped(35, [0.0, 1.0, 0.8, 0.5], _ => (55.0, 1.0))
+  expect clear_pitches(middle_frame(player.recording())) == [5500]
+}
+
+test "the samples' scale and center don't matter" {
+  (scale, center) = each((1e-30, 0.0), (32_767.0, 0.0), (1e37, 0.0), (40.0, 128.0))
+  moved = tone(69.0).samples.map(sample => F32(F64(sample) * scale + center))
+  expect clear_pitches(middle_frame(Recording { samples: moved, rate: 44_100 })) == [6900, 5700]
+}
+
+test "noise has no clear dip" (seed: u16) {
+  var player = Player(each(8000, 22_050))
+  player.hiss(30, seed)
+  expect analyze(player.recording()).all(frame => clear_pitches(frame).is_empty())
+}
+
+test "silence, a steady offset, a ramp and a click have no clear dip" {
+  shape = each(0..4)
+  samples = List.filled_by(800, at => F32(match shape {
+    0 => 0.0
+    1 => 0.1
+    2 => 0.001 * F64(at)
+    else => if at == 400 { 1.0 } else { 0.0 }
+  }))
+
+  expect analyze(Recording { samples, rate: 8000 }).all(frame => clear_pitches(frame).is_empty())
+}

@@ -1,0 +1,45 @@
+// Makes recordings whose notes are known. It uses none of the program's arithmetic.
+import math { tau }
+import random
+import ./samples { Rate, Recording }
+
+// The strength of each harmonic of a bowed string, beginning with the fundamental.
+pub const bowed: List<F64> = [1.0, 0.7, 0.5, 0.3, 0.25, 0.15]
+
+// `note` is a MIDI number, so 69.0 is 440 Hz and 69.1 is ten cents above it.
+pub fn hertz_of(note: F64) -> F64 { 440.0 * ((note - 69.0) / 12.0).exp2() }
+
+pub type Player { rate: Rate, samples: List<F32> = [], phase: F64 = 0.0 }
+
+pub fn Player.new(rate: Rate = 22_050) -> Player { Player { rate } }
+
+fn Player.sample_count(self, ms: Int) -> Int { ms * @rate / 1000 }
+
+// Plays on without a break. `shape` gives the note and the volume at each millisecond.
+pub fn Player.play_shaped(edit self, ms: Int, harmonics: [F64], shape: fn(F64) -> (F64, F64)) {
+  for at in 0..@sample_count(ms) {
+    (note, volume) = shape(1000.0 * F64(at) / F64(@rate))
+    step = hertz_of(note) / F64(@rate)
+    var sample = 0.0
+    for index, strength in harmonics {
+      multiple = F64(index + 1)
+      if multiple * step < 0.45 { sample += strength * (tau * multiple * @phase).sin() }
+    }
+
+    @samples.push(F32(volume * sample))
+    @phase = (@phase + step).floor_mod(1.0)
+  }
+}
+
+pub fn Player.play(edit self, note: F64, ms: Int) { @play_shaped(ms, bowed, _ => (note, 1.0)) }
+
+pub fn Player.rest(edit self, ms: Int) { @samples.grow_by(@sample_count(ms), 0.0) }
+
+pub fn Player.hiss(edit self, ms: Int, seed: Int = 1) {
+  var rng = random.new(seed)
+  for _ in 0..@sample_count(ms) { @samples.push(F32(rng.normal())) }
+}
+
+pub fn Player.recording(self) -> Recording { Recording { samples: @samples, rate: @rate } }
+
+pub fn Player.text(self) -> Text { @samples.map(sample => "{sample}\n").join("") }
