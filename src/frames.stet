@@ -1,5 +1,6 @@
 // Divides a recording into frames, and finds the pitches at which each one repeats.
 import parallel
+import ./pitch { Pitch }
 import ./samples { Recording }
 import ./yin { Dip }
 
@@ -9,6 +10,11 @@ pub const frame_ms = 5
 const frames_per_second = 1000 / frame_ms
 
 pub data Frame { dips: List<Dip> }
+
+// The wave is within 20% of repeating at that pitch.
+pub spec fn Frame.repeats_clearly_at(self, pitch: Pitch) -> Bool {
+  any dip in @dips { dip.pitch == pitch and dip.aperiodicity <= 200 }
+}
 
 // Frame n begins at n * frame_ms. The last one may end a little after the recording does.
 pub fn analyze(recording: Recording) -> List<Frame> {

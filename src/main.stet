@@ -3,7 +3,9 @@ import cli
 import io
 import system
 import ./frames
+import ./report
 import ./samples { Rate, Recording }
+import ./track
 
 // Turns a solo fiddle recording into notes, keeping its ornaments and the player's own tuning.
 data Options {
@@ -19,11 +21,6 @@ fn read_recording(options: Options) -> Recording {
   reader.finish(options.rate)
 }
 
-fn summary(analyzed: [frames.Frame]) -> Text {
-  repeating = analyzed.count(frame => frame.dips.any(dip => dip.is_clear()))
-  "{repeating} of {analyzed.size} frames repeat\n"
-}
-
 fn report_error(exit_code: u8, message: Str) -> u8 {
   io.report(exit_code, "fiddle: {system.unquoted_line(message)}")
 }
@@ -37,7 +34,7 @@ fn main() -> u8 {
     }
   }
 
-  output = summary(frames.analyze(recording))
+  output = report.frame_list(track.follow(frames.analyze(recording)))
   io.with_stdout(add => add(output)) catch e {
     return report_error(3, "the output is incomplete: {e}")
   }

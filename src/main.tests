@@ -7,7 +7,7 @@ fn with_tool(scene: fn()) {
 
 test "the samples come from a file or from standard input" with scenarios {
   with_tool(() => {
-    expected = CommandResult { stdout: "0 of 1 frames repeat\n" }
+    expected = CommandResult { stdout: "seconds\thertz\n0.000\t-\n" }
     expect run_command("--rate 8000 silence") == expected
     expect run_command("--rate 8000", input: "0 0 0") == expected
     expect run_command("-r 8000 -", input: "0 0 0") == expected

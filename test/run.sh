@@ -20,7 +20,7 @@ expect_text() {
 
 echo 0 1 0 -1 > in
 expect_exit 0 "$PROGRAM" --rate 8000 in
-expect_text out '0 of 1 frames'
+expect_text out hertz
 
 expect_exit 2 "$PROGRAM" --rate 8000 missing
 expect_text err 'no such file or folder'

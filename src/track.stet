@@ -1,0 +1,109 @@
+// Chooses one pitch for each frame, or none, by a best-path (Viterbi) search through the dips.
+//
+// A wave that repeats at its period also repeats at twice that, and a rough one may briefly seem to
+// repeat at half. So no frame can settle its own octave. The path pays in each frame where it isn't
+// on the favorite dip, and pays for each move. A slip isn't worth two octave moves, but a note is.
+import ./frames { Frame }
+import ./pitch { Pitch, octave, semitone }
+import ./yin { Dip }
+
+// Costs are in the same thousandths as aperiodicity.
+
+// Among dips that are equally deep, the highest is the pitch and the rest are its multiples.
+const cost_per_octave_down = 40
+
+// No frame's opinion counts for more than this, so a few very odd ones can't outvote the rest.
+const max_frame_cost = 40
+
+// For leaving a frame without a pitch when it has a clear dip.
+const skip_cost = 100
+
+// Steps and small leaps are cheap, so that an ornament of three frames is worth going to and back.
+const cost_per_semitone = 10
+const max_step_cost = 40
+
+// Going there and back costs as much as 11 frames, or 55 ms, off the favorite.
+const slip_cost = 220
+
+// Half a slip, so that a slip can't be had more cheaply by passing through a gap.
+const gap_cost = slip_cost / 2
+
+// The intervals that come from taking 2, 3 or 4 periods for one.
+const slip_intervals = [1200, 1902, 2400]
+
+// One place where the path may be in a frame.
+data Choice { dip: Dip?, cost: Int }
+
+pub fn follow(frames: [Frame]) -> List<Pitch?> {
+  claim result.size == frames.size
+
+  // A frame only gets a pitch at which that very frame repeats clearly.
+  claim every at, chosen in result {
+    if chosen is some(found) { frames[at].repeats_clearly_at(found) }
+  }
+
+  path = cheapest_path(frames.map(frame => choices(frame)))
+  List.filled_by(frames.size, at => clear_pitch(frames[at], path[at]))
+}
+
+// The path may run through an unclear dip, to hold its octave, but that frame gets no pitch.
+fn clear_pitch(frame: Frame, choice: Int) -> Pitch? {
+  dip = try frame.dips.get(choice)
+  if dip.is_clear() { dip.pitch } else { none }
+}
+
+// There's a choice for each dip, in order, and then one for having no pitch.
+fn choices(frame: Frame) -> List<Choice> {
+  favorite = frame.dips.min_by(badness) else return [Choice { dip: none, cost: 0 }]
+  var all = frame.dips.map(dip => Choice {
+    dip,
+    cost: min(badness(dip) - badness(favorite), max_frame_cost),
+  })
+
+  is_worth_a_pitch = frame.dips.any(dip => dip.is_clear())
+  all.push(Choice { dip: none, cost: if is_worth_a_pitch { skip_cost } else { 0 } })
+  all
+}
+
+fn badness(dip: Dip) -> Int { dip.aperiodicity - cost_per_octave_down * dip.pitch / octave }
+
+fn move_cost(from: Dip?, to: Dip?) -> Int {
+  if from is none and to is none { return 0 }
+  (some(before), some(after)) = (from, to) else return gap_cost
+  interval = (after.pitch - before.pitch).abs()
+  if slip_intervals.any(slip => (interval - slip).abs() <= semitone / 2) { return slip_cost }
+  min(cost_per_semitone * interval / semitone, max_step_cost)
+}
+
+// The cheapest way to reach a choice: its total cost, and the choice before it.
+data Arrival { total: Int, from: Int }
+
+// Returns the position of the choice to make in each frame.
+fn cheapest_path(trellis: [List<Choice>]) -> List<Int> {
+  first = trellis.first() else return []
+  var arrivals: List<List<Arrival>> = [first.map(choice => Arrival { total: choice.cost, from: 0 })]
+  for at in 1..trellis.size {
+    next = trellis[at].map(choice => best_arrival(trellis[at - 1], arrivals[at - 1], choice))
+    arrivals.push(next)
+  }
+
+  var path = List.filled(trellis.size, 0)
+  var position = arrivals[trellis.size - 1].find_min_by(arrival => arrival.total)
+    else panic("every frame has a choice")
+  for at in reverse 0..trellis.size {
+    path[at] = position
+    position = arrivals[at][position].from
+  }
+
+  path
+}
+
+fn best_arrival(previous: [Choice], reached: [Arrival], choice: Choice) -> Arrival {
+  var best = Arrival { total: Int.max_value(), from: 0 }
+  for from, earlier in previous {
+    total = reached[from].total + move_cost(earlier.dip, choice.dip) + choice.cost
+    if total < best.total { best = Arrival { total, from } }
+  }
+
+  best
+}
