@@ -6,7 +6,7 @@ pub type Pitch = Int where 0 <= it <= 12_700
 pub const semitone = 100
 pub const octave = 1200
 
-const concert_a = 6900
+pub const concert_a = 6900
 const concert_a_hz = 440.0
 
 pub fn of_hertz(hertz: F64) -> Pitch? {

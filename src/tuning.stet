@@ -1,0 +1,55 @@
+// Finds the fiddle's reference pitch, and names notes against it.
+import ./pitch { Pitch, semitone }
+import ./spans { Span }
+
+// How many cents the fiddle's A is above 440 Hz.
+pub type Reference = Int where -1200 <= it <= 1200
+
+pub fn a_of(reference: Reference) -> Pitch { pitch.concert_a + reference }
+
+// A measured pitch together with its nearest note. There's no way to have one without the other.
+pub type Tuning {
+  pub readonly measured: Pitch,
+  pub readonly reference: Reference,
+  pub readonly note: Int,   // A MIDI number, so 69 is A4.
+  pub readonly cents: Int,  // Positive is sharp of the note, and negative is flat.
+}
+  // The note and the cents give back exactly what was measured.
+  claim @reference + 100 * @note + @cents == @measured
+
+  // No other note is nearer.
+  claim -50 <= @cents < 50
+
+pub fn Tuning.new(measured: Pitch, reference: Reference) -> Tuning {
+  claim result.measured == measured and result.reference == reference
+
+  note = (measured - reference + semitone / 2).floor_div(semitone)
+  Tuning { measured, reference, note, cents: measured - reference - semitone * note }
+}
+
+// Irish tunes are mostly in sharp keys, and are likelier to have E flat and B flat than D sharp and
+// A sharp.
+const letters: List<Text> = ["C", "C#", "D", "Eb", "E", "F", "F#", "G", "G#", "A", "Bb", "B"]
+
+pub fn Tuning.name(self) -> Text { "{letters[@note.floor_mod(12)]}{@note.floor_div(12) - 1}" }
+
+// G3, D4, A4 and E5. The player's fingers don't place these, so they're the best witnesses.
+const open_strings = [55, 62, 69, 76]
+const open_string_weight = 8
+
+// A note that's this far out of tune with a reference says nothing for it.
+const max_support_cents = 25
+
+// Returns the reference that the notes agree with best, or none if there are no notes. It isn't an
+// average, which a player's flat thirds would drag down.
+pub fn find_reference(all: [Span]) -> Reference? {
+  if all.all(span => span.pitch is none) { return none }
+  candidates = List.filled_by(semitone + 1, at => Reference(at - semitone / 2))
+  candidates.max_by(reference => (all.sum(span => support(span, reference)), -reference.abs()))
+}
+
+fn support(span: Span, reference: Reference) -> Int {
+  tuning = Tuning(span.pitch else return 0, reference)
+  weight = if open_strings.has(tuning.note) { open_string_weight } else { 1 }
+  span.size() * weight * max(max_support_cents - tuning.cents.abs(), 0)
+}

@@ -1,0 +1,49 @@
+fn named(measured: Pitch, reference: Reference) -> (Text, Int) {
+  tuning = Tuning(measured, reference)
+  (tuning.name(), tuning.cents)
+}
+
+test named {
+  6900, 0   => ("A4", 0)
+  5500, 0   => ("G3", 0)
+  5949, 0   => ("B3", 49)
+  5950, 0   => ("C4", -50)
+  7780, 0   => ("F#5", -20)
+  7000, 0   => ("Bb4", 0)
+  6930, 30  => ("A4", 0)
+  7240, -20 => ("C#5", -40)
+  7000, 100 => ("A4", 0)
+}
+
+fn reference_of(pitches: [Int]) -> Reference? {
+  find_reference(List.filled_by(pitches.size, at => {
+    Span { start: 20 * at, end: 20 * at + 20, pitch: Pitch(pitches[at]) }
+  }))
+}
+
+test "the fiddle's tuning is told apart from the player's, up to a quarter tone either way" {
+  offset = each(-50..=50)
+
+  // D major with flat thirds and sevenths, which are most of the notes.
+  tune = [6200, 6580, 6580, 6900, 7090, 7270, 7270, 7400, 7600, 7780, 7780, 7780]
+  expect reference_of(tune.map(cents => cents + offset)) == offset
+}
+
+test "a tune with no open strings goes by the notes that agree" {
+  expect reference_of([7112, 7412, 7912, 7780]) == 12
+}
+
+test "a long note counts for more than an ornament" {
+  expect find_reference([
+    Span { start: 0, end: 4, pitch: 7380 },
+    Span { start: 4, end: 8, pitch: 7880 },
+    Span { start: 8, end: 60, pitch: 7110 },
+  ]) == 10
+}
+
+test "a tie goes to the reference that's nearer 440 Hz" { expect reference_of([6905, 7615]) == 5 }
+
+test "there's no reference without a note" {
+  expect find_reference([]) is none
+  expect find_reference([Span { start: 0, end: 9, pitch: none }]) is none
+}
