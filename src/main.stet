@@ -3,22 +3,47 @@ import cli
 import io
 import system
 import ./frames
+import ./pitch
 import ./report
 import ./samples { Rate, Recording }
 import ./track
+import ./transcription { Settings }
+import ./tuning
 
 // Turns a solo fiddle recording into notes, keeping its ornaments and the player's own tuning.
 data Options {
-  file: cli.FileOrDash?,  // a text list of samples (default: standard input)
-  rate: Rate,             // samples a second, such as 44100
+  file: cli.FileOrDash?,       // a text list of samples (default: standard input)
+  rate: Rate,                  // samples a second, such as 44100
+  reference: ReferenceHertz?,  // the fiddle's A, if you know it (default: found from the notes)
+  ornament_ms: Size = 70,      // a note that's shorter than this is an ornament
+  frames: Bool,                // list each frame's pitch in place of the notes
 }
 
-Options is cli.Cli { file as "FILE", rate as "-r --rate HZ" }
+Options is cli.Cli {
+  file as "FILE"
+  rate as "-r --rate HZ"
+  reference as "--reference HZ"
+  ornament_ms as "--ornament-ms MS"
+}
+
+type ReferenceHertz = F64 where 220.0 <= it <= 880.0, "must be 220 to 880"
 
 fn read_recording(options: Options) -> Recording {
   var reader = samples.Reader.new()
   io.reader_or_stdin(options.file?.path()).each_line(line => reader.add_line(line))
   reader.finish(options.rate)
+}
+
+fn report_on(recording: Recording, options: Options) -> Text {
+  analyzed = frames.analyze(recording)
+  if options.frames { return report.frame_list(track.follow(analyzed)) }
+
+  reference = options.reference.map(hertz => {
+    tuning.reference_of(pitch.of_hertz(hertz) else panic("it's within an octave of 440 Hz"))
+  })
+
+  settings = Settings { reference, ornament_ms: options.ornament_ms }
+  report.full(transcription.transcribe(analyzed, settings))
 }
 
 fn report_error(exit_code: u8, message: Str) -> u8 {
@@ -34,7 +59,7 @@ fn main() -> u8 {
     }
   }
 
-  output = report.frame_list(track.follow(frames.analyze(recording)))
+  output = report_on(recording, options)
   io.with_stdout(add => add(output)) catch e {
     return report_error(3, "the output is incomplete: {e}")
   }

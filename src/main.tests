@@ -1,5 +1,6 @@
 // These tests run the real main on a simulated machine.
 import server/scenarios { CommandResult, run_command, start_command }
+import ./sounds { Player }
 
 fn with_tool(scene: fn()) {
   scenarios.run(main, autostart: false, files: [("silence", "# take 1\n[0, 0.0,\n-0e1]\n")], scene)
@@ -7,10 +8,47 @@ fn with_tool(scene: fn()) {
 
 test "the samples come from a file or from standard input" with scenarios {
   with_tool(() => {
-    expected = CommandResult { stdout: "seconds\thertz\n0.000\t-\n" }
+    expected = CommandResult {
+      stdout: """
+        Reference: none, since no notes were found
+
+        start    end  kind       note  cents  hertz
+        0.000  0.005  unpitched
+
+        """,
+    }
+
     expect run_command("--rate 8000 silence") == expected
     expect run_command("--rate 8000", input: "0 0 0") == expected
     expect run_command("-r 8000 -", input: "0 0 0") == expected
+  })
+}
+
+// Runs the tool on a tenth of a second of a fiddle's A, tuned almost a semitone up.
+fn run_on_high_a(options: Str) -> CommandResult {
+  var player = Player(16_000)
+  player.play(69.9, 100)
+  run_command("--rate 16000 {options}", input: player.text())
+}
+
+test "the options reach the transcription" with scenarios {
+  with_tool(() => {
+    expect run_on_high_a("").stdout.contains("main  Bb4       0  463.5")
+    expect run_on_high_a("--reference 466.2").stdout.contains("main  A4      -10  463.5")
+    expect run_on_high_a("--ornament-ms 200").stdout.contains("ornament")
+    expect run_on_high_a("--frames").stdout.contains("0.050\t463.5\n")
+  })
+}
+
+test "a reference has to be within an octave of 440 Hz" with scenarios {
+  with_tool(() => {
+    for hertz in ["220", "880"] {
+      expect run_command("-r 8000 --reference {hertz} silence").stdout.contains("{hertz}.0 Hz")
+    }
+
+    for hertz in ["219.9", "881", "nan"] {
+      expect run_command("-r 8000 --reference {hertz} silence").exit_code == 2
+    }
   })
 }
 

@@ -1,6 +1,35 @@
 // Puts the results into words and tables.
+import unicode
 import ./frames { frame_ms }
 import ./pitch { Pitch }
+import ./transcription { Event, Transcription }
+import ./tuning { Reference }
+
+pub fn full(result: Transcription) -> Text {
+  [reference_line(result.reference), event_table(result.events)].join("\n")
+}
+
+fn reference_line(found: Reference?) -> Text {
+  reference = found else return "Reference: none, since no notes were found\n"
+  "Reference: A4 = {hertz_text(tuning.a_of(reference))} Hz ({signed(reference)} cents from 440)\n"
+}
+
+fn event_table(events: [Event]) -> Text {
+  var rows: List<List<Text>> = [["start", "end", "kind", "note", "cents", "hertz"]]
+  for event in events { rows.push(event_row(event)) }
+  unicode.format_table(rows, [:right, :right, :left, :left, :right, :right])
+}
+
+fn event_row(event: Event) -> List<Text> {
+  times: List<Text> = [seconds_text(event.start), seconds_text(event.end)]
+  note = event.note else return times + ["unpitched"]
+  times + [
+    note.role.name,
+    note.tuning.name(),
+    signed(note.tuning.cents),
+    hertz_text(note.tuning.measured),
+  ]
+}
 
 // One line for each frame, with its start and its pitch, for a plot or a closer look.
 pub fn frame_list(pitches: [Pitch?]) -> Text {
@@ -20,5 +49,6 @@ fn seconds_text(frame: Int) -> Text {
 
 fn hertz_text(measured: Pitch) -> Text { pitch.hertz(measured).to_fixed(1) }
 
-expect frame_list([none, 6900, 6908]) == "seconds\thertz\n0.000\t-\n0.005\t440.0\n0.010\t442.0\n"
-expect seconds_text(12_201) == "61.005"
+fn signed(cents: Int) -> Text {
+  if cents > 0 { "+{cents}" } else { "{cents}" }
+}

@@ -6,6 +6,7 @@ import ./spans { Span }
 pub type Reference = Int where -1200 <= it <= 1200
 
 pub fn a_of(reference: Reference) -> Pitch { pitch.concert_a + reference }
+pub fn reference_of(a: Pitch) -> Reference { a - pitch.concert_a }
 
 // A measured pitch together with its nearest note. There's no way to have one without the other.
 pub type Tuning {

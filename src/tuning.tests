@@ -15,7 +15,7 @@ test named {
   7000, 100 => ("A4", 0)
 }
 
-fn reference_of(pitches: [Int]) -> Reference? {
+fn found_in(pitches: [Int]) -> Reference? {
   find_reference(List.filled_by(pitches.size, at => {
     Span { start: 20 * at, end: 20 * at + 20, pitch: Pitch(pitches[at]) }
   }))
@@ -26,11 +26,11 @@ test "the fiddle's tuning is told apart from the player's, up to a quarter tone 
 
   // D major with flat thirds and sevenths, which are most of the notes.
   tune = [6200, 6580, 6580, 6900, 7090, 7270, 7270, 7400, 7600, 7780, 7780, 7780]
-  expect reference_of(tune.map(cents => cents + offset)) == offset
+  expect found_in(tune.map(cents => cents + offset)) == offset
 }
 
 test "a tune with no open strings goes by the notes that agree" {
-  expect reference_of([7112, 7412, 7912, 7780]) == 12
+  expect found_in([7112, 7412, 7912, 7780]) == 12
 }
 
 test "a long note counts for more than an ornament" {
@@ -41,7 +41,7 @@ test "a long note counts for more than an ornament" {
   ]) == 10
 }
 
-test "a tie goes to the reference that's nearer 440 Hz" { expect reference_of([6905, 7615]) == 5 }
+test "a tie goes to the reference that's nearer 440 Hz" { expect found_in([6905, 7615]) == 5 }
 
 test "there's no reference without a note" {
   expect find_reference([]) is none

@@ -1,0 +1,82 @@
+// These tests go all the way from sound to notes.
+import ./sounds { Player }
+import ./samples
+
+fn heard(player: Player, ornament_ms: Int = 70) -> Transcription {
+  transcribe(frames.analyze(player.recording()), Settings { reference: none, ornament_ms })
+}
+
+fn Transcription.notes(self) -> List<Note> { @events.filter_map(event => event.note) }
+
+// The notes' names, with each ornament in parentheses.
+fn Transcription.outline(self) -> Text {
+  @notes()
+    .map(note => {
+      if note.role is :ornament { "({note.tuning.name()})" } else { note.tuning.name() }
+    })
+    .join(" ")
+}
+
+fn played(notes: [(F64, Int)], rate: samples.Rate = 22_050) -> Player {
+  var player = Player(rate)
+  for (note, ms) in notes { player.play(note, ms) }
+  player
+}
+
+test "a roll keeps its cut and its tap, on each string" {
+  (main, cut, tap, expected) = each(
+    (59.0, 62.0, 57.0, "B3 (D4) B3 (A3) B3"),
+    (67.0, 69.0, 66.0, "G4 (A4) G4 (F#4) G4"),
+    (71.0, 74.0, 69.0, "B4 (D5) B4 (A4) B4"),
+    (79.0, 81.0, 78.0, "G5 (A5) G5 (F#5) G5"),
+  )
+  expect heard(played([(main, 120), (cut, 25), (main, 100), (tap, 25), (main, 100)])).outline()
+    == expected
+}
+
+test "a reel's quavers are main notes, even across octave leaps" {
+  reel = played([(62.0, 100), (74.0, 100), (62.0, 100), (69.0, 100), (81.0, 100), (57.0, 100)])
+  expect heard(reel).outline() == "D4 D5 D4 A4 A5 A3"
+}
+
+test "the line between ornaments and main notes can be moved for a slow air" {
+  air = played([(71.0, 100), (69.0, 300)])
+  expect heard(air).outline() == "B4 A4"
+  expect heard(air, ornament_ms: 150).outline() == "(B4) A4"
+}
+
+test "a note of exactly the limit is a main note" {
+  expect role_of(Span { start: 3, end: 17, pitch: 6900 }, 70) == :main
+  expect role_of(Span { start: 3, end: 16, pitch: 6900 }, 70) == :ornament
+}
+
+test "a note whose odd harmonics drop out for a moment stays in its octave" {
+  var player = Player()
+  player.play(57.0, 120)
+  player.play_shaped(40, [0.0, 0.7, 0.0, 0.3, 0.0, 0.15], _ => (57.0, 1.0))
+  player.play(57.0, 120)
+
+  // The wave doesn't repeat across either sudden change, so the note is in three parts.
+  expect heard(player).outline() == "A3 (A3) A3"
+}
+
+test "a high fiddle's player is measured against the fiddle" {
+  result = heard(played([(69.32, 150), (72.72, 150), (76.32, 150), (78.12, 150)]))
+  expect result.reference == 32
+  expect result.outline() == "A4 C5 E5 F#5"
+  for at, cents in [0, 40, 0, -20] { expect (result.notes()[at].tuning.cents - cents).abs() <= 1 }
+}
+
+test "a burst of noise and a rest are unpitched, and the notes around them are timed to 10 ms" {
+  var player = Player()
+  player.play(69.0, 100)
+  player.hiss(100)
+  player.rest(100)
+  player.play(71.0, 100)
+  [first, gap, second, ..] = heard(player).events.filter(event => event.ms() > 10) else {
+    panic("there are three long events")
+  }
+
+  expect first.note?.tuning.name() == "A4" and second.note?.tuning.name() == "B4"
+  expect gap.note is none and 18 <= gap.start <= 20 and 60 <= gap.end <= 62
+}
