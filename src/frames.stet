@@ -1,6 +1,8 @@
 // Divides a recording into frames, and finds the pitches at which each one repeats.
+import math
 import parallel
 import ./pitch { Pitch }
+import ./rumble
 import ./samples { Recording }
 import ./yin { Dip }
 
@@ -9,7 +11,12 @@ pub const frame_ms = 5
 
 const frames_per_second = 1000 / frame_ms
 
+// A sample has 24 bits, so what's left under this share of a wave's power is only its rounding.
+const rounding_share = 1e-12
+
 pub data Frame { dips: List<Dip> }
+
+pub fn Frame.has_clear_dip(self) -> Bool { @dips.any(dip => dip.is_clear()) }
 
 // The wave is within 20% of repeating at that pitch.
 pub spec fn Frame.repeats_clearly_at(self, pitch: Pitch) -> Bool {
@@ -24,8 +31,23 @@ pub fn analyze(recording: Recording) -> List<Frame> {
 
 fn analyze_frame(recording: Recording, index: Int) -> Frame {
   middle = (2 * index + 1) * recording.rate / (2 * frames_per_second)
-  wave = excerpt(recording.samples, middle, yin.reach(recording.rate))
+  reach = yin.reach(recording.rate) + rumble.margin(recording.rate)
+  raw = excerpt(recording.samples, middle, reach)
+  wave = rumble.remove(raw, recording.rate)
+
+  // The rounding errors of a smooth slope can repeat perfectly, but they aren't a sound.
+  if middle_power(wave, recording.rate) <= rounding_share * middle_power(raw, recording.rate) {
+    return Frame { dips: [] }
+  }
+
   Frame { dips: yin.dips(wave, recording.rate) }
+}
+
+// The mean square of the wave, for a frame's length on each side of its middle.
+fn middle_power(wave: [F64], rate: Int) -> F64 {
+  half = rate / frames_per_second
+  part = wave[wave.size / 2 - half..wave.size / 2 + half]
+  math.dot(part, part) / F64(part.size)
 }
 
 // Returns the samples within `reach` of `middle`. Past either end of the recording the wave holds

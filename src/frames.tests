@@ -11,7 +11,7 @@ fn clear_pitches(frame: Frame) -> List<Int> {
 
 fn tone(note: F64, rate: samples.Rate = 44_100) -> Recording {
   var player = Player(rate)
-  player.play(note, 35)
+  player.play(note, 45)
   player.recording()
 }
 
@@ -32,7 +32,7 @@ test "a wave also repeats at each multiple of its period" {
 
 test "a missing fundamental is still heard" {
   var player = Player(44_100)
-  player.play_shaped(35, [0.0, 1.0, 0.8, 0.5], _ => (55.0, 1.0))
+  player.play_shaped(45, [0.0, 1.0, 0.8, 0.5], _ => (55.0, 1.0))
   expect clear_pitches(middle_frame(player.recording())) == [5500]
 }
 
@@ -42,20 +42,37 @@ test "the samples' scale and center don't matter" {
   expect clear_pitches(middle_frame(Recording { samples: moved, rate: 44_100 })) == [6900, 5700]
 }
 
+test "a hum or a foot that's louder than the fiddle doesn't hide it" {
+  var player = Player(44_100)
+  player.play(62.0, 45)
+  player.add_hum(each(30.0, 50.0, 60.0, 70.0), 5.0)
+  expect (clear_pitches(middle_frame(player.recording()))[0] - 6200).abs() <= 3
+}
+
+test "a hum alone has no clear dip" {
+  var player = Player(8000)
+  player.rest(100)
+  player.add_hum(each(50.0, 60.0, 100.0, 120.0), 1.0)
+  expect analyze(player.recording()).all(frame => clear_pitches(frame).is_empty())
+}
+
 test "noise has no clear dip" (seed: u16) {
   var player = Player(each(8000, 22_050))
   player.hiss(30, seed)
   expect analyze(player.recording()).all(frame => clear_pitches(frame).is_empty())
 }
 
-test "silence, a steady offset, a ramp and a click have no clear dip" {
-  shape = each(0..4)
-  samples = List.filled_by(800, at => F32(match shape {
-    0 => 0.0
-    1 => 0.1
-    2 => 0.001 * F64(at)
-    else => if at == 400 { 1.0 } else { 0.0 }
-  }))
+fn has_clear_dip(samples: List<F32>) -> Bool {
+  analyze(Recording { samples, rate: 8000 }).any(frame => not clear_pitches(frame).is_empty())
+}
 
-  expect analyze(Recording { samples, rate: 8000 }).all(frame => clear_pitches(frame).is_empty())
+test "silence, a steady offset and a ramp have no clear dip" {
+  (start, slope) = each((0.0, 0.0), (0.1, 0.0), (0.0, 0.001))
+  expect not has_clear_dip(List.filled_by(800, at => F32(start + slope * F64(at))))
+}
+
+test "a click or a sudden offset has no clear dip, wherever it falls in a frame" {
+  position = each(400..440)
+  expect not has_clear_dip(List.filled_by(800, at => if at == position { 1.0 } else { 0.0 }))
+  expect not has_clear_dip(List.filled_by(800, at => if at >= position { 1.0 } else { 0.0 }))
 }

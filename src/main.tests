@@ -33,8 +33,8 @@ fn run_on_high_a(options: Str) -> CommandResult {
 
 test "the options reach the transcription" with scenarios {
   with_tool(() => {
-    expect run_on_high_a("").stdout.contains("main  Bb4       0  463.5")
-    expect run_on_high_a("--reference 466.2").stdout.contains("main  A4      -10  463.5")
+    expect run_on_high_a("").stdout.contains("main       Bb4       0  463.5")
+    expect run_on_high_a("--reference 466.2").stdout.contains("main       A4      -10  463.5")
     expect run_on_high_a("--ornament-ms 200").stdout.contains("ornament")
     expect run_on_high_a("--frames").stdout.contains("0.050\t463.5\n")
   })

@@ -40,6 +40,13 @@ pub fn Player.hiss(edit self, ms: Int, seed: Int = 1) {
   for _ in 0..@sample_count(ms) { @samples.push(F32(rng.normal())) }
 }
 
+// Adds a sine wave to all that has been played.
+pub fn Player.add_hum(edit self, hertz: F64, volume: F64) {
+  for at in 0..@samples.size {
+    @samples[at] += F32(volume * (tau * hertz * F64(at) / F64(@rate)).sin())
+  }
+}
+
 pub fn Player.recording(self) -> Recording { Recording { samples: @samples, rate: @rate } }
 
 pub fn Player.text(self) -> Text { @samples.map(sample => "{sample}\n").join("") }

@@ -42,8 +42,12 @@ pub fn follow(frames: [Frame]) -> List<Pitch?> {
     if chosen is some(found) { frames[at].repeats_clearly_at(found) }
   }
 
-  path = cheapest_path(frames.map(frame => choices(frame)))
-  List.filled_by(frames.size, at => clear_pitch(frames[at], path[at]))
+  // The path steps straight over the other frames, so it remembers its octave across a gap.
+  repeating = List.filled_by(frames.size, at => at).filter(at => frames[at].has_clear_dip())
+  path = cheapest_path(repeating.map(at => choices(frames[at])))
+  var pitches: List<Pitch?> = List.filled(frames.size, none)
+  for step, at in repeating { pitches[at] = clear_pitch(frames[at], path[step]) }
+  pitches
 }
 
 // The path may run through an unclear dip, to hold its octave, but that frame gets no pitch.
@@ -54,14 +58,13 @@ fn clear_pitch(frame: Frame, choice: Int) -> Pitch? {
 
 // There's a choice for each dip, in order, and then one for having no pitch.
 fn choices(frame: Frame) -> List<Choice> {
-  favorite = frame.dips.min_by(badness) else return [Choice { dip: none, cost: 0 }]
+  favorite = frame.dips.min_by(badness) else panic("the frame has a dip")
   var all = frame.dips.map(dip => Choice {
     dip,
     cost: min(badness(dip) - badness(favorite), max_frame_cost),
   })
 
-  is_worth_a_pitch = frame.dips.any(dip => dip.is_clear())
-  all.push(Choice { dip: none, cost: if is_worth_a_pitch { skip_cost } else { 0 } })
+  all.push(Choice { dip: none, cost: skip_cost })
   all
 }
 

@@ -27,6 +27,13 @@ test "a frame that only repeats clearly in the wrong octave gets no pitch" {
     == held(6900, 20) + held(none, 2) + held(6900, 20)
 }
 
+test "a slip isn't taken just because there's a gap on each side of it" {
+  gap = List.filled(3, frame_of([]))
+  slip = List.filled(6, frame_of([(8100, 10), (6900, 10)]))
+  expect follow(clean(6900, 20) + gap + slip + gap + clean(6900, 20))
+    == held(6900, 20) + held(none, 3) + held(6900, 6) + held(none, 3) + held(6900, 20)
+}
+
 test "a quaver an octave away is followed" {
   expect follow(clean(6900, 20) + clean(8100, 16) + clean(6900, 20))
     == held(6900, 20) + held(8100, 16) + held(6900, 20)
@@ -47,7 +54,7 @@ test "a gap in a note isn't filled in" {
 expect follow([]) == []
 
 type Near = Int where 0 <= it <= 24
-type FewDips = List<(Near, Aperiodicity)> where it.size <= 3
+type FewDips = List<(Near, Aperiodicity)> where 1 <= it.size <= 3
 type FewFrames = List<FewDips> where 1 <= it.size <= 5
 
 fn path_cost(trellis: [List<Choice>], path: [Int]) -> Int {

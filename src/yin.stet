@@ -39,16 +39,25 @@ pub fn dips(wave: [F64], rate: Int) -> List<Dip> {
   for delay in 2..raw.size - 1 {
     if raw[delay - 1] <= raw[delay] or raw[delay + 1] < raw[delay] { continue }
 
-    // A parabola through the three points places the dip between samples.
-    slope = (raw[delay + 1] - raw[delay - 1]) / 2.0
-    offset = -slope / (raw[delay - 1] - 2.0 * raw[delay] + raw[delay + 1])
-    depth = max(raw[delay] + slope * offset / 2.0, 0.0)  // The parabola can overshoot zero.
+    (offset, depth) = bottom(raw, delay)
     if dip_at(F64(rate) / (F64(delay) + offset), depth / means[delay]) is some(dip) {
       found.push(dip)
     }
   }
 
   found
+}
+
+// A parabola through three points finds the dip's bottom between samples. Returns its offset from
+// `delay`, and the difference there.
+fn bottom(raw: [F64], delay: Int) -> (F64, F64) {
+  curvature = (raw[delay - 1] + raw[delay + 1]) / 2.0 - raw[delay]
+  offset = (raw[delay - 1] - raw[delay + 1]) / (4.0 * curvature)
+
+  // A true repeat's dip is no sharper than the one at delay 0. Without that limit, a click at the
+  // window's edge would bend the parabola down to a perfect repeat.
+  gain = min(curvature, raw[1]) * offset * offset
+  (offset, max(raw[delay] - gain, 0.0))
 }
 
 // Returns none if the dip is too shallow to be worth following.
