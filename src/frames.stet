@@ -14,7 +14,11 @@ const frames_per_second = 1000 / frame_ms
 // A sample has 24 bits, so what's left under this share of a wave's power is only its rounding.
 const rounding_share = 1e-12
 
-pub data Frame { dips: List<Dip> }
+// 40 dB. What's this much quieter than the playing is the room or the recorder.
+const background_share = 1e-4
+
+// The power is a mean square, on the samples' own scale.
+pub data Frame { dips: List<Dip>, power: F64 }
 
 pub fn Frame.has_clear_dip(self) -> Bool { @dips.any(dip => dip.is_clear()) }
 
@@ -26,7 +30,21 @@ pub spec fn Frame.repeats_clearly_at(self, pitch: Pitch) -> Bool {
 // Frame n begins at n * frame_ms. The last one may end a little after the recording does.
 pub fn analyze(recording: Recording) -> List<Frame> {
   count = (recording.samples.size * frames_per_second).ceil_div(recording.rate)
-  parallel.filled_by(count, index => analyze_frame(recording, index))
+  var all = parallel.filled_by(count, index => analyze_frame(recording, index))
+  forget_background(edit all)
+  all
+}
+
+// YIN ignores loudness, so in a pause it would follow a faint buzz or a string's last ringing.
+fn forget_background(edit all: [Frame]) {
+  powers = all.filter_map(frame => if frame.has_clear_dip() { frame.power } else { none }).sorted()
+  if powers.is_empty() { return }
+
+  // This is near the loudest, but isn't set by one bump of the microphone.
+  playing = powers[powers.size * 95 / 100]
+  for edit frame in all {
+    if frame.power < background_share * playing { frame.dips.clear() }
+  }
 }
 
 fn analyze_frame(recording: Recording, index: Int) -> Frame {
@@ -34,13 +52,14 @@ fn analyze_frame(recording: Recording, index: Int) -> Frame {
   reach = yin.reach(recording.rate) + rumble.margin(recording.rate)
   raw = excerpt(recording.samples, middle, reach)
   wave = rumble.remove(raw, recording.rate)
+  power = middle_power(wave, recording.rate)
 
   // The rounding errors of a smooth slope can repeat perfectly, but they aren't a sound.
-  if middle_power(wave, recording.rate) <= rounding_share * middle_power(raw, recording.rate) {
-    return Frame { dips: [] }
+  if power <= rounding_share * middle_power(raw, recording.rate) {
+    return Frame { dips: [], power }
   }
 
-  Frame { dips: yin.dips(wave, recording.rate) }
+  Frame { dips: yin.dips(wave, recording.rate), power }
 }
 
 // The mean square of the wave, for a frame's length on each side of its middle.

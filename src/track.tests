@@ -1,7 +1,7 @@
 import ./yin { Aperiodicity }
 
 fn frame_of(dips: [(Pitch, Aperiodicity)]) -> Frame {
-  Frame { dips: dips.map(((pitch, aperiodicity)) => Dip { pitch, aperiodicity }) }
+  Frame { dips: dips.map(((pitch, aperiodicity)) => Dip { pitch, aperiodicity }), power: 1.0 }
 }
 
 // A clean note, which repeats just as well an octave down.

@@ -80,3 +80,12 @@ test "a burst of noise and a rest are unpitched, and the notes around them are t
   expect first.note?.tuning.name() == "A4" and second.note?.tuning.name() == "B4"
   expect gap.note is none and 18 <= gap.start <= 20 and 60 <= gap.end <= 62
 }
+
+test "a faint buzz in a pause isn't a note, but soft playing is" {
+  var player = Player()
+  player.play(69.0, 150)
+  player.rest(300)
+  player.play_shaped(150, sounds.bowed, _ => (71.0, 0.03))
+  player.add_hum(200.0, 0.003)
+  expect heard(player).outline() == "A4 B4"
+}
