@@ -6,7 +6,7 @@ import ./pitch { Pitch }
 
 // Frames whose pitches are nearer than this belong to one note. That's wider than a vibrato's swing
 // from its center, and narrower than a tight semitone.
-const min_step_cents = 60
+pub const min_step_cents = 60
 
 // A pitch that's held for fewer frames is only the blur between two notes.
 const min_note_frames = 3

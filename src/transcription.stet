@@ -1,4 +1,5 @@
 // Turns a recording's frames into named main notes and ornaments.
+import ./bowing
 import ./frames { Frame, frame_ms }
 import ./spans { Span }
 import ./track
@@ -21,7 +22,7 @@ pub data Settings {
 }
 
 pub fn transcribe(frames: [Frame], settings: Settings) -> Transcription {
-  all = spans.divide(track.follow(frames))
+  all = spans.divide(bowing.part_repeated_notes(track.follow(frames), frames))
   reference = settings.reference else tuning.find_reference(all)
   events = all.map(span => Event {
     start: span.start,

@@ -1,4 +1,5 @@
 // These tests go all the way from sound to notes.
+import math
 import ./sounds { Player }
 import ./samples
 
@@ -88,4 +89,33 @@ test "a faint buzz in a pause isn't a note, but soft playing is" {
   player.play_shaped(150, sounds.bowed, _ => (71.0, 0.03))
   player.add_hum(200.0, 0.003)
   expect heard(player).outline() == "A4 B4"
+}
+
+// Plays one bow stroke, which swells from a third of its volume and fades back to that.
+fn Player.stroke(edit self, note: F64, ms: Int) {
+  @play_shaped(ms, sounds.bowed, at => (note, min(0.3 + min(at, F64(ms) - at) / 40.0, 1.0)))
+}
+
+test "bowing tells repeated notes apart, and keeps a treble" {
+  var player = Player()
+  for ms in [130, 130, 60, 60, 140] { player.stroke(76.0, ms) }
+  expect heard(player).outline() == "E5 E5 (E5) (E5) E5"
+}
+
+test "a long note with vibrato and a pulsing bow is one note" {
+  var player = Player()
+  player.play_shaped(700, sounds.bowed, at => {
+    swing = (math.tau * at / 170.0).sin()
+    (71.0 + 0.3 * swing, 1.0 + 0.4 * swing)
+  })
+
+  expect heard(player).outline() == "B4"
+}
+
+test "a quiet tap is kept whole" {
+  var player = Player()
+  player.play(71.0, 100)
+  player.play_shaped(30, sounds.bowed, _ => (69.0, 0.4))
+  player.play(71.0, 100)
+  expect heard(player).outline() == "B4 (A4) B4"
 }
