@@ -47,6 +47,10 @@ pub fn Player.add_hum(edit self, hertz: F64, volume: F64) {
   }
 }
 
+pub fn Player.mix(edit self, other: Player) {
+  for at, sample in other.samples { @samples[at] += sample }
+}
+
 pub fn Player.recording(self) -> Recording { Recording { samples: @samples, rate: @rate } }
 
 pub fn Player.text(self) -> Text { @samples.map(sample => "{sample}\n").join("") }

@@ -4,16 +4,16 @@
 // repeat at half. So no frame can settle its own octave. The path pays in each frame where it isn't
 // on the favorite dip, and pays for each move. A slip isn't worth two octave moves, but a note is.
 import ./frames { Frame }
-import ./pitch { Pitch, octave, semitone }
+import ./pitch { Pitch, semitone }
 import ./yin { Dip }
 
-// Costs are in the same thousandths as aperiodicity.
+// The favorite is the highest dip that's within this much of the deepest. While the last note still
+// echoes, the two together repeat best at a pitch below both. But a wider margin would favor the
+// second harmonic of a note on the G string, where the fundamental is weak.
+const favorite_margin = 150
 
-// Among dips that are equally deep, the highest is the pitch and the rest are its multiples.
-const cost_per_octave_down = 40
-
-// No frame's opinion counts for more than this, so a few very odd ones can't outvote the rest.
-const max_frame_cost = 40
+// It's the same for any dip but the favorite, so a few very odd frames can't outvote the rest.
+const other_dip_cost = 60
 
 // For leaving a frame without a pitch when it has a clear dip.
 const skip_cost = 100
@@ -23,7 +23,7 @@ const cost_per_semitone = 10
 const max_step_cost = 40
 
 // Going there and back costs as much as 11 frames, or 55 ms, off the favorite.
-const slip_cost = 220
+const slip_cost = 330
 
 // Half a slip, so that a slip can't be had more cheaply by passing through a gap.
 const gap_cost = slip_cost / 2
@@ -58,17 +58,18 @@ fn clear_pitch(frame: Frame, choice: Int) -> Pitch? {
 
 // There's a choice for each dip, in order, and then one for having no pitch.
 fn choices(frame: Frame) -> List<Choice> {
-  favorite = frame.dips.min_by(badness) else panic("the frame has a dip")
-  var all = frame.dips.map(dip => Choice {
-    dip,
-    cost: min(badness(dip) - badness(favorite), max_frame_cost),
-  })
-
+  favorite = favorite_of(frame.dips)
+  var all =
+    frame.dips.map(dip => Choice { dip, cost: if dip == favorite { 0 } else { other_dip_cost } })
   all.push(Choice { dip: none, cost: skip_cost })
   all
 }
 
-fn badness(dip: Dip) -> Int { dip.aperiodicity - cost_per_octave_down * dip.pitch / octave }
+fn favorite_of(dips: [Dip]) -> Dip {
+  deepest = dips.map(dip => dip.aperiodicity).min() else panic("the frame has a dip")
+  dips.filter(dip => dip.aperiodicity <= deepest + favorite_margin).max_by(dip => dip.pitch)
+    else panic("the deepest is among them")
+}
 
 fn move_cost(from: Dip?, to: Dip?) -> Int {
   if from is none and to is none { return 0 }

@@ -61,6 +61,23 @@ test "a note whose odd harmonics drop out for a moment stays in its octave" {
   expect heard(player).outline() == "A3 (A3) A3"
 }
 
+test "the last note's echo doesn't drag the next one down to a pitch that they share" {
+  var player = played([(73.0, 150), (78.0, 150)])
+  var echo = Player()
+  echo.rest(150)
+  echo.play_shaped(150, sounds.bowed, at => (73.0, 0.45 * (-at / 70.0).exp()))
+  player.mix(echo)
+  expect heard(player).outline() == "C#5 F#5"
+}
+
+test "a leap down to a G string note with a weak fundamental is followed" {
+  var player = Player()
+  player.play(69.0, 130)
+  player.play_shaped(130, [0.15, 1.0, 0.35, 0.4, 0.15], _ => (57.0, 1.0))
+  player.play(69.0, 130)
+  expect heard(player).outline() == "A4 A3 A4"
+}
+
 test "a high fiddle's player is measured against the fiddle" {
   result = heard(played([(69.32, 150), (72.72, 150), (76.32, 150), (78.12, 150)]))
   expect result.reference == 32
