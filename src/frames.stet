@@ -1,8 +1,8 @@
 // Divides a recording into frames, and finds the pitches at which each one repeats.
 import math
 import parallel
+import ./filter
 import ./pitch { Pitch }
-import ./rumble
 import ./samples { Recording }
 import ./yin { Dip }
 
@@ -49,9 +49,9 @@ fn forget_background(edit all: [Frame]) {
 
 fn analyze_frame(recording: Recording, index: Int) -> Frame {
   middle = (2 * index + 1) * recording.rate / (2 * frames_per_second)
-  reach = yin.reach(recording.rate) + rumble.margin(recording.rate)
+  reach = yin.reach(recording.rate) + filter.margin(recording.rate)
   raw = excerpt(recording.samples, middle, reach)
-  wave = rumble.remove(raw, recording.rate)
+  wave = filter.band_pass(raw, recording.rate)
   power = middle_power(wave, recording.rate)
 
   // The rounding errors of a smooth slope can repeat perfectly, but they aren't a sound.

@@ -7,10 +7,14 @@ import ./frames { Frame }
 import ./pitch { Pitch, semitone }
 import ./yin { Dip }
 
-// The favorite is the highest dip that's within this much of the deepest. While the last note still
-// echoes, the two together repeat best at a pitch below both. But a wider margin would favor the
-// second harmonic of a note on the G string, where the fundamental is weak.
+// The favorite is the deepest dip, or a harmonic of it that's within this much. While the last note
+// still echoes, the two together repeat best at a pitch below both. But a wider margin would favor
+// the second harmonic of a note on the G string, where the fundamental is weak.
 const favorite_margin = 150
+
+// Above F#6 a dip is likelier to be the fiddle's body ringing than a note, so it gets less margin.
+const shrill_pitch = 9000
+const shrill_margin = 40
 
 // It's the same for any dip but the favorite, so a few very odd frames can't outvote the rest.
 const other_dip_cost = 60
@@ -66,9 +70,17 @@ fn choices(frame: Frame) -> List<Choice> {
 }
 
 fn favorite_of(dips: [Dip]) -> Dip {
-  deepest = dips.map(dip => dip.aperiodicity).min() else panic("the frame has a dip")
-  dips.filter(dip => dip.aperiodicity <= deepest + favorite_margin).max_by(dip => dip.pitch)
+  deepest = dips.min_by(dip => dip.aperiodicity) else panic("the frame has a dip")
+  dips.filter(dip => can_replace(dip, deepest)).max_by(dip => dip.pitch)
     else panic("the deepest is among them")
+}
+
+// Whether the deepest dip is likely to be just a whole number of this one's periods.
+fn can_replace(dip: Dip, deepest: Dip) -> Bool {
+  periods = pitch.hertz(dip.pitch) / pitch.hertz(deepest.pitch)
+  margin = if dip.pitch > shrill_pitch { shrill_margin } else { favorite_margin }
+  (periods - periods.round()).abs() <= 0.025 * periods
+    and dip.aperiodicity <= deepest.aperiodicity + margin
 }
 
 fn move_cost(from: Dip?, to: Dip?) -> Int {

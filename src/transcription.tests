@@ -136,3 +136,13 @@ test "a quiet tap is kept whole" {
   player.play(71.0, 100)
   expect heard(player).outline() == "B4 (A4) B4"
 }
+
+test "a bright fiddle's ringing body isn't taken for the note" {
+  var player = Player()
+  player.play_shaped(150, [1.0, 0.7, 0.5, 0.3, 0.2, 0.2, 0.3, 1.0, 6.0, 1.0], _ => (62.0, 1.0))
+  expect heard(player).outline() == "D4"
+}
+
+test "a note that really is that high keeps its octave" {
+  expect heard(played([(93.0, 100), (100.0, 100)])).outline() == "A6 E7"
+}
