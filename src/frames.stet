@@ -4,6 +4,7 @@ import parallel
 import ./filter
 import ./pitch { Pitch }
 import ./samples { Recording }
+import ./upsample
 import ./yin { Dip }
 
 // Short enough that the quickest cut lasts for several frames.
@@ -11,8 +12,8 @@ pub const frame_ms = 5
 
 const frames_per_second = 1000 / frame_ms
 
-// A sample has 24 bits, so what's left under this share of a wave's power is only its rounding.
-const rounding_share = 1e-12
+// 90 dB. What the filter leaves under this share of the power is only rounding and interpolation.
+const rounding_share = 1e-9
 
 // 40 dB. What's this much quieter than the playing is the room or the recorder.
 const background_share = 1e-4
@@ -29,6 +30,8 @@ pub spec fn Frame.repeats_clearly_at(self, pitch: Pitch) -> Bool {
 
 // Frame n begins at n * frame_ms. The last one may end a little after the recording does.
 pub fn analyze(recording: Recording) -> List<Frame> {
+  if upsample.if_coarse(recording) is some(finer) { return analyze(finer) }
+
   count = (recording.samples.size * frames_per_second).ceil_div(recording.rate)
   var all = parallel.filled_by(count, index => analyze_frame(recording, index))
   forget_background(edit all)
@@ -50,14 +53,12 @@ fn forget_background(edit all: [Frame]) {
 fn analyze_frame(recording: Recording, index: Int) -> Frame {
   middle = (2 * index + 1) * recording.rate / (2 * frames_per_second)
   reach = yin.reach(recording.rate) + filter.margin(recording.rate)
-  raw = excerpt(recording.samples, middle, reach)
+  raw = recording.around(middle, reach)
   wave = filter.band_pass(raw, recording.rate)
   power = middle_power(wave, recording.rate)
 
-  // The rounding errors of a smooth slope can repeat perfectly, but they aren't a sound.
-  if power <= rounding_share * middle_power(raw, recording.rate) {
-    return Frame { dips: [], power }
-  }
+  // The errors around a click or along a smooth slope can repeat, but they aren't a sound.
+  if power <= rounding_share * mean_square(raw) { return Frame { dips: [], power } }
 
   Frame { dips: yin.dips(wave, recording.rate), power }
 }
@@ -65,15 +66,7 @@ fn analyze_frame(recording: Recording, index: Int) -> Frame {
 // The mean square of the wave, for a frame's length on each side of its middle.
 fn middle_power(wave: [F64], rate: Int) -> F64 {
   half = rate / frames_per_second
-  part = wave[wave.size / 2 - half..wave.size / 2 + half]
-  math.dot(part, part) / F64(part.size)
+  mean_square(wave[wave.size / 2 - half..wave.size / 2 + half])
 }
 
-// Returns the samples within `reach` of `middle`. Past either end of the recording the wave holds
-// still, which is silence even if the samples aren't centered on zero.
-fn excerpt(samples: [F32], middle: Int, reach: Int) -> List<F64> {
-  List.filled_by(
-    2 * reach + 1,
-    at => F64(samples[(middle - reach + at).clamp(0, samples.size - 1)]),
-  )
-}
+fn mean_square(wave: [F64]) -> F64 { math.dot(wave, wave) / F64(wave.size) }

@@ -20,9 +20,10 @@ test "there's a frame for each 5 ms that has begun" {
   expect analyze(Recording { samples: List.filled(size, F32(0)), rate: 44_100 }).size == count
 }
 
-test "the first clear dip is within two cents, from a tuned-down G string to the top of the E" {
+test "the first clear dip is within two cents, from a tuned-down G to a high A, at any rate" {
   cents = each(5200, 5500, 6213, 6900, 7250, 7600, 8287, 8600, 9300)
-  found = clear_pitches(middle_frame(tone(F64(cents) / 100.0)))[0]
+  rate = each(8000, 11_025, 16_000, 22_050, 44_100, 96_000)
+  found = clear_pitches(middle_frame(tone(F64(cents) / 100.0, rate)))[0]
   expect (found - cents).abs() <= 2
 }
 

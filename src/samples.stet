@@ -6,6 +6,13 @@ pub type Rate = Int where 8000 <= it <= 768_000
 // The samples may be on any scale, and needn't be centered on zero.
 pub data Recording { samples: List<F32>, rate: Rate }
 
+// Returns the samples within `reach` of `middle`. Past either end of the recording the wave holds
+// still, which is silence even if the samples aren't centered on zero.
+pub fn Recording.around(self, middle: Int, reach: Int) -> List<F64> {
+  last = @samples.size - 1
+  List.filled_by(2 * reach + 1, at => F64(@samples[(middle - reach + at).clamp(0, last)]))
+}
+
 pub type Problem = not_a_sample(line: Int) | two_columns | unmatched_bracket | no_samples
 
 pub fn Problem.message(self) -> Text {
