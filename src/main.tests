@@ -12,6 +12,7 @@ test "the samples come from a file or from standard input" with scenarios {
       stdout: """
         Reference: none, since no notes were found
 
+        Notes
         start    end  kind       note  cents  hertz
         0.000  0.005  unpitched
 

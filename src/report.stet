@@ -1,12 +1,20 @@
 // Puts the results into words and tables.
 import unicode
 import ./frames { frame_ms }
+import ./intonation { Placement }
 import ./pitch { Pitch }
 import ./transcription { Event, Transcription }
 import ./tuning { Reference }
 
 pub fn full(result: Transcription) -> Text {
-  [reference_line(result.reference), event_table(result.events)].join("\n")
+  var sections: List<Text> = [reference_line(result.reference)]
+  sections.push("Notes\n" + event_table(result.events))
+  placements = intonation.placements(result.events)
+  if not placements.is_empty() {
+    sections.push("How the player places each main note\n" + placement_table(placements))
+  }
+
+  sections.join("\n")
 }
 
 fn reference_line(found: Reference?) -> Text {
@@ -29,6 +37,22 @@ fn event_row(event: Event) -> List<Text> {
     signed(note.tuning.cents),
     hertz_text(note.tuning.measured),
   ]
+}
+
+fn placement_table(placements: [Placement]) -> Text {
+  var rows: List<List<Text>> = [["note", "times", "cents", "flattest", "sharpest", "placed"]]
+  for placement in placements {
+    rows.push([
+      placement.usual.name(),
+      "{placement.count}",
+      signed(placement.usual.cents),
+      signed(placement.flattest),
+      signed(placement.sharpest),
+      placement.leaning().name,
+    ])
+  }
+
+  unicode.format_table(rows, [:left, :right, :right, :right, :right, :left])
 }
 
 // One line for each frame, with its start and its pitch, for a plot or a closer look.

@@ -15,11 +15,17 @@ test "each note is listed with its name, its cents and its frequency" {
   expect full(Transcription { reference: -20, events }) == """
     Reference: A4 = 434.9 Hz (-20 cents from 440)
 
+    Notes
     start     end  kind       note  cents  hertz
     0.000   0.100  unpitched
     0.100   0.125  ornament   D5       +5  582.3
     0.125   0.300  main       C#5     -30  538.6
     0.300  11.005  main       A4        0  434.9
+
+    How the player places each main note
+    note  times  cents  flattest  sharpest  placed
+    A4        1      0         0         0  centered
+    C#5       1    -30       -30       -30  flat
 
     """
 }
