@@ -23,7 +23,11 @@ pub data Frame { dips: List<Dip>, power: F64 }
 
 pub fn Frame.has_clear_dip(self) -> Bool { @dips.any(dip => dip.is_clear()) }
 
-// The wave is within 20% of repeating at that pitch.
+// The wave is within 20% of repeating. Claims use these, and not the code's own limit.
+pub spec fn Frame.repeats_clearly(self) -> Bool {
+  any dip in @dips { dip.aperiodicity <= 200 }
+}
+
 pub spec fn Frame.repeats_clearly_at(self, pitch: Pitch) -> Bool {
   any dip in @dips { dip.pitch == pitch and dip.aperiodicity <= 200 }
 }

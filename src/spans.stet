@@ -33,13 +33,17 @@ pub spec fn Span.is_measured(self, pitches: [Pitch?]) -> Bool {
 }
 
 pub fn divide(pitches: [Pitch?]) -> List<Span> {
-  tested claim tile(result, pitches.size)
-  tested claim every span in result { span.is_measured(pitches) }
+  claim tile(result, pitches.size)
+  claim every span in result { span.is_measured(pitches) }
 
   var spans = List<Span>()
-  for piece in steady_pieces(pitches) {
+  pieces = steady_pieces(pitches)
+  for at, piece in pieces {
+    invariant tile(spans, if at == 0 { 0 } else { pieces[at - 1].end })
+    invariant every span in spans { span.is_measured(pitches) }
+
     if piece.total is not none and piece.size() >= min_note_frames {
-      pitch = median(pitches[piece.start..piece.end])
+      pitch = median(pitches, piece)
       spans.push(Span { start: piece.start, end: piece.end, pitch })
     } else if edit spans.last() is some(last) and last.pitch is none {
       last.end = piece.end
@@ -52,9 +56,11 @@ pub fn divide(pitches: [Pitch?]) -> List<Span> {
 }
 
 // The median ignores a slide into the note, and the blur at its ends.
-fn median(pitches: [Pitch?]) -> Pitch {
-  ordered = pitches.map(found => found else panic("a note's frames all have pitches")).sorted()
-  ordered[ordered.size / 2]
+fn median(pitches: [Pitch?], piece: Piece) -> Pitch {
+  claim any frame in piece.start..piece.end { pitches[frame] == result }
+
+  measured = pitches[piece.start..piece.end].map(found => found else panic("it's a pitched piece"))
+  measured.sorted()[measured.size / 2]
 }
 
 // Frames in a row that all have a pitch, with the sum of those, or that all have none.
@@ -62,13 +68,34 @@ data Piece { start: Size, end: Size, total: Int? }
 
 fn Piece.size(self) -> Int { @end - @start }
 
+// The pieces tile the frames before `end`, and a piece with a total has a pitch in every frame.
+spec fn are_pieces_of(pieces: [Piece], pitches: [Pitch?], end: Int) -> Bool {
+  (pieces.last()?.end else 0) == end and every at, piece in pieces {
+    piece.start == (if at == 0 { 0 } else { pieces[at - 1].end }) and piece.is_sound(pitches)
+  }
+}
+
+spec fn Piece.is_sound(self, pitches: [Pitch?]) -> Bool {
+  @start < @end <= pitches.size
+    and if @total is not none {
+      every frame in @start..@end { pitches[frame] is not none }
+    }
+}
+
 // Each frame joins the piece before it if it's near that piece's mean, and the result may then join
 // the one before that. So a wide vibrato that strays from its note is taken back when it returns.
 fn steady_pieces(pitches: [Pitch?]) -> List<Piece> {
+  claim are_pieces_of(result, pitches, pitches.size)
+
   var pieces = List<Piece>()
   for at, found in pitches {
+    invariant are_pieces_of(pieces, pitches, at)
+
     var piece = Piece { start: at, end: at + 1, total: found }
     while pieces.last() is some(last) and joined(last, piece) is some(longer) {
+      invariant are_pieces_of(pieces, pitches, piece.start)
+      invariant piece.is_sound(pitches) and piece.end == at + 1
+
       piece = longer
       _ = pieces.pop()
     }
