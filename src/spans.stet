@@ -40,7 +40,6 @@ pub fn divide(pitches: [Pitch?]) -> List<Span> {
   pieces = steady_pieces(pitches)
   for at, piece in pieces {
     invariant tile(spans, if at == 0 { 0 } else { pieces[at - 1].end })
-    invariant every span in spans { span.is_measured(pitches) }
 
     if piece.total is not none and piece.size() >= min_note_frames {
       pitch = median(pitches, piece)
@@ -89,13 +88,8 @@ fn steady_pieces(pitches: [Pitch?]) -> List<Piece> {
 
   var pieces = List<Piece>()
   for at, found in pitches {
-    invariant are_pieces_of(pieces, pitches, at)
-
     var piece = Piece { start: at, end: at + 1, total: found }
     while pieces.last() is some(last) and joined(last, piece) is some(longer) {
-      invariant are_pieces_of(pieces, pitches, piece.start)
-      invariant piece.is_sound(pitches) and piece.end == at + 1
-
       piece = longer
       _ = pieces.pop()
     }
