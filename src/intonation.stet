@@ -15,8 +15,8 @@ pub fn Placement.leaning(self) -> Leaning {
   if @usual.cents < 0 { :flat } else { :sharp }
 }
 
-// Returns them from the lowest note up. Ornaments are left out, as a finger that only flicks the
-// string isn't aiming at a pitch.
+// Returns them from the lowest note up. Ornaments and slides are left out, as a finger that's only
+// passing isn't aiming at a pitch.
 pub fn placements(events: [Event]) -> List<Placement> {
   tunings = events.filter_map(event => {
     note = try event.note

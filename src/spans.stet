@@ -42,7 +42,7 @@ pub fn divide(pitches: [Pitch?]) -> List<Span> {
     invariant tile(spans, if at == 0 { 0 } else { pieces[at - 1].end })
 
     if piece.total is not none and piece.size() >= min_note_frames {
-      pitch = median(pitches, piece)
+      pitch = median(pitches, piece.start, piece.end)
       spans.push(Span { start: piece.start, end: piece.end, pitch })
     } else if edit spans.last() is some(last) and last.pitch is none {
       last.end = piece.end
@@ -55,10 +55,10 @@ pub fn divide(pitches: [Pitch?]) -> List<Span> {
 }
 
 // The median ignores a slide into the note, and the blur at its ends.
-fn median(pitches: [Pitch?], piece: Piece) -> Pitch {
-  claim any frame in piece.start..piece.end { pitches[frame] == result }
+pub fn median(pitches: [Pitch?], start: Int, end: Int) -> Pitch {
+  claim any frame in start..end { pitches[frame] == result }
 
-  measured = pitches[piece.start..piece.end].map(found => found else panic("it's a pitched piece"))
+  measured = pitches[start..end].map(found => found else panic("a note's frames have pitches"))
   measured.sorted()[measured.size / 2]
 }
 

@@ -1,17 +1,18 @@
 // Turns a recording's frames into named main notes and ornaments.
 import ./bowing
 import ./frames { Frame, frame_ms }
+import ./pitch { Pitch }
 import ./spans { Span }
 import ./track
 import ./tuning { Reference, Tuning }
 
-pub type Role = main | ornament
+// A slide is too long for an ornament, but only passes through its pitch on the way to another.
+pub type Role = main | ornament | slide
+
 pub data Note { tuning: Tuning, role: Role }
 
 // The frames from `start` up to but not including `end`, which are unpitched if there's no note.
 pub data Event { start: Size, end: Size, note: Note? }
-
-pub fn Event.ms(self) -> Int { (@end - @start) * frame_ms }
 
 // There's no reference if there are no notes, unless one was given.
 pub data Transcription { reference: Reference?, events: List<Event> }
@@ -52,14 +53,15 @@ pub fn transcribe(frames: [Frame], settings: Settings) -> Transcription {
     }
   }
 
-  all = spans.divide(bowing.part_repeated_notes(track.follow(frames), frames))
-  reference = settings.reference else tuning.find_reference(all)
+  pitches = bowing.part_repeated_notes(track.follow(frames), frames)
+  all = spans.divide(pitches)
+  reference = settings.reference else reference_from(all, pitches, settings.ornament_ms)
   events = all.map(span => Event {
     start: span.start,
     end: span.end,
     note: span.pitch.map(measured => Note {
       tuning: Tuning(measured, reference else panic("any note gives a reference")),
-      role: role_of(span, settings.ornament_ms),
+      role: role_of(span, pitches, settings.ornament_ms),
     }),
   })
 
@@ -83,6 +85,31 @@ proof fn covered_once(events: [Event], frame: Int) {
   if not events.is_empty() { covered_once(events[..events.size - 1], frame) }
 }
 
-fn role_of(span: Span, ornament_ms: Int) -> Role {
-  if span.size() * frame_ms < ornament_ms { :ornament } else { :main }
+// Only a main note is aimed at a pitch, so the others count only if there's nothing else to go by.
+fn reference_from(all: [Span], pitches: [Pitch?], ornament_ms: Int) -> Reference? {
+  mains =
+    all.filter(span => span.pitch is not none and role_of(span, pitches, ornament_ms) is :main)
+  tuning.find_reference(if mains.is_empty() { all } else { mains })
+}
+
+fn role_of(span: Span, pitches: [Pitch?], ornament_ms: Int) -> Role {
+  if span.size() * frame_ms < ornament_ms { return :ornament }
+  if is_slide(span, pitches) { :slide } else { :main }
+}
+
+// A slide moves at least this far from each third of its length to the next.
+const min_slide_cents = 30
+
+// Whether the pitch keeps moving one way, and runs on into the next note without a jump.
+fn is_slide(span: Span, pitches: [Pitch?]) -> Bool {
+  next = (pitches.get(span.end) else return false) else return false
+  last = pitches[span.end - 1] else panic("a note's frames have pitches")
+  if (next - last).abs() >= min_slide_cents { return false }
+
+  third = span.size() / 3
+  early = spans.median(pitches, span.start, span.start + third)
+  middle = spans.median(pitches, span.start + third, span.end - third)
+  late = spans.median(pitches, span.end - third, span.end)
+  min(middle - early, late - middle) >= min_slide_cents
+    or min(early - middle, middle - late) >= min_slide_cents
 }

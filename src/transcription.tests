@@ -47,8 +47,9 @@ test "the line between ornaments and main notes can be moved for a slow air" {
 }
 
 test "a note of exactly the limit is a main note" {
-  expect role_of(Span { start: 3, end: 17, pitch: 6900 }, 70) == :main
-  expect role_of(Span { start: 3, end: 16, pitch: 6900 }, 70) == :ornament
+  pitches: List<Pitch?> = List.filled(17, 6900)
+  expect role_of(Span { start: 3, end: 17, pitch: 6900 }, pitches, 70) == :main
+  expect role_of(Span { start: 3, end: 16, pitch: 6900 }, pitches, 70) == :ornament
 }
 
 test "a note whose odd harmonics drop out for a moment stays in its octave" {
@@ -91,7 +92,8 @@ test "a burst of noise and a rest are unpitched, and the notes around them are t
   player.hiss(100)
   player.rest(100)
   player.play(71.0, 100)
-  [first, gap, second, ..] = heard(player).events.filter(event => event.ms() > 10) else {
+  [first, gap, second, ..] = heard(player).events
+      .filter(event => event.end - event.start > 2) else {
     panic("there are three long events")
   }
 
@@ -145,4 +147,21 @@ test "a bright fiddle's ringing body isn't taken for the note" {
 
 test "a note that really is that high keeps its octave" {
   expect heard(played([(93.0, 100), (100.0, 100)])).outline() == "A6 E7"
+}
+
+test "a slow slide of a tone isn't a main note of its own" {
+  (distance, ms) = (each(-2.0, 2.0), each(150.0, 300.0))
+  var player = Player()
+  player.play_shaped(700, sounds.bowed, at => (78.0 + distance * max(1.0 - at / ms, 0.0), 1.0))
+  notes = heard(player).notes()
+  expect notes.map(note => note.role) == [:slide, :main]
+  expect notes[1].tuning.name() == "F#5" and notes[1].tuning.cents == 0
+}
+
+test "a note that's held before it slides away is still a main note" {
+  var player = Player()
+  player.play(76.0, 200)
+  player.play_shaped(300, sounds.bowed, at => (76.0 + 2.0 * min(at / 100.0, 1.0), 1.0))
+  mains = heard(player).notes().filter(note => note.role is :main)
+  expect mains.map(note => note.tuning.name()) == ["E5", "F#5"]
 }
