@@ -18,9 +18,21 @@ expect_text() {
   grep -qF -- "$2" "$1" || { echo "expected '$2' in $1, but got: $(cat "$1")"; exit 1; }
 }
 
-echo 0 1 0 -1 > in
-expect_exit 0 "$PROGRAM" --rate 8000 in
-expect_text out hertz
+demo=$(dirname "$0")/../demo
+python3 "$demo/phrase.py" > phrase.txt
+expect_exit 0 "$PROGRAM" --rate 44100 phrase.txt
+diff "$demo/phrase.out" out
+
+# The same list on one long line, as Python or JSON would write it.
+{ echo '['; tr '\n' , < phrase.txt; echo ']'; } > one_line.txt
+expect_exit 0 "$PROGRAM" --rate 44100 one_line.txt
+diff "$demo/phrase.out" out
+
+# Ten minutes through a pipe, with no ornament lost and no drift in the timing.
+python3 "$demo/phrase.py" 330 | "$PROGRAM" --rate 44100 > out
+test "$(grep -c ornament out)" = 990
+test "$(grep -c ' main  ' out)" = 2640
+expect_text out '600.600  unpitched'
 
 expect_exit 2 "$PROGRAM" --rate 8000 missing
 expect_text err 'no such file or folder'
