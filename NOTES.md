@@ -7,7 +7,9 @@
 - **How brief is an ornament?** A note under 70 ms is taken to be one, since a reel's quavers last
   100 ms or more.
 - **Is a fiddle that's tuned a semitone up playing in D or in E flat?** The sound can't tell us. The
-  reference is looked for within a quarter tone of A = 440 Hz, so notes are named as they sound.
+  reference is looked for within a quarter tone of A = 440 Hz, so notes are named as they sound,
+  unless `--reference` says otherwise.
+- **What's a clear repetition?** It's taken to be a YIN normalized difference of at most 0.2.
 
 ## Rules that must always hold
 1. Notes never overlap, and notes and unpitched stretches together cover every frame exactly once.
@@ -16,3 +18,26 @@
 4. A moment's roughness doesn't throw a note into another octave, but a real leap is followed.
 5. A quick ornament is kept, and isn't mistaken for a main note.
 6. A fiddle that's tuned high or low isn't reported as a player who plays sharp or flat.
+
+## Other rules that a user would notice
+- The list may be in one pair of square brackets, and `#` begins a comment.
+- A list with two numbers on every line is refused, as it's likely to be stereo or to have times.
+- The lowest pitch that's looked for is 160 Hz, a little under E3.
+- A sound that's 40 dB quieter than the loud playing is unpitched, even if it repeats.
+- The last frame counts in full, so the listing may end up to 5 ms after the recording.
+- A pitch has to last 15 ms to be a note. Anything briefer is listed as unpitched, though `--frames`
+  shows its pitch.
+- An unpitched frame always ends a note, so a scratch in the middle of one makes two.
+- A dip of 6 dB in a steady pitch is a change of bow, and parts two notes by one unpitched frame.
+- Pitches that are less than 60 cents apart run together as one note, whose pitch is their median.
+- A jump of an octave and back within about 55 ms is taken for a slip, unless the first pitch has
+  stopped repeating.
+- A slide of a semitone is usually part of its note. A wider one is listed before it, as an ornament
+  if it's brief and otherwise as a `slide`.
+- The reference is the one that the main notes agree with best. Long notes count for more, and G3,
+  D4, A4 and E5 count eight times, since they're the open strings. It's one value for the recording.
+- `--reference` takes 220 to 880 Hz, and is rounded to a whole cent.
+- A note that's exactly between two names takes the upper one. The black notes are spelled C#, Eb,
+  F#, G# and Bb.
+- A note is called sharp or flat if its median is 10 cents or more from its name. With an even
+  number of notes, the median is the sharper of the middle two.

@@ -1,3 +1,80 @@
 # Fiddle Tune Pitch Tracker
 
-Turns a solo fiddle recording into notes, keeping quick ornaments and the player's own tuning.
+Turns a solo fiddle recording into notes, keeping quick ornaments and the player's own tuning. It
+measures the pitch every 5 ms by the YIN method, avoids octave slips by a best-path search, and
+finds the fiddle's own A to measure each note against.
+
+## Running it
+
+    stet build
+    python3 demo/phrase.py > tmp/phrase.txt
+    tmp/main --rate 44100 tmp/phrase.txt
+
+That makes up a phrase with a roll and a cut in it, and prints:
+
+    Reference: A4 = 436.0 Hz (-16 cents from 440)
+
+    Notes
+    start    end  kind       note  cents  hertz
+    0.000  0.105  unpitched
+    0.105  0.360  main       A4        0  436.0
+    0.360  0.485  main       B4        0  489.3
+    0.485  0.490  unpitched
+    0.490  0.515  ornament   D5        0  581.9
+    0.515  0.525  unpitched
+    0.525  0.630  main       B4        0  489.3
+    0.630  0.660  ornament   A4        0  436.0
+    0.660  0.770  main       B4        0  489.3
+    0.770  0.895  main       C5      +35  529.0
+    0.895  0.900  unpitched
+    0.900  1.025  main       E5        0  653.2
+    1.025  1.035  unpitched
+    1.035  1.055  ornament   A5        0  871.9
+    1.055  1.060  unpitched
+    1.060  1.320  main       F#5     -20  724.8
+    1.320  1.720  main       E5        0  653.2
+    1.720  1.820  unpitched
+
+    How the player places each main note
+    note  times  cents  flattest  sharpest  placed
+    A4        1      0         0         0  centered
+    B4        3      0         0         0  centered
+    C5        1    +35       +35       +35  sharp
+    E5        2      0         0         0  centered
+    F#5       1    -20       -20       -20  flat
+
+Times are in seconds. A cent is a hundredth of a semitone, and +35 is that much sharp of the named
+note, in equal temperament from the fiddle's A. The last table gives each note's median.
+
+The recording is a text file of numbers on any scale, one channel, separated by lines, spaces or
+commas. With no file, it's read from standard input. An hour at 44,100 Hz takes about 12 seconds on
+four cores, and 900 MB.
+
+| Option | |
+|-|-|
+| `--rate HZ` | Samples a second, from 8000 to 768000. It's required. |
+| `--reference HZ` | The fiddle's A, if you know it. Give it for one that's over a quarter tone from 440. |
+| `--ornament-ms MS` | A note that's shorter than this is an ornament. It's 70, and a slow air may want 150. |
+| `--frames` | List each frame's pitch in place of the notes. |
+
+It exits with 1 for a bad list of samples, with 2 for a bad option or a file that can't be read, and
+with 3 if the output couldn't be written.
+
+It follows one note at a time, so a double stop may come out unpitched, or as one lower note. In a
+room with much echo, quick ornaments can be lost or land in the wrong octave.
+
+## What's proved
+
+For the notes that are worked out from any frames:
+- Notes never overlap, and notes and unpitched stretches together cover every frame exactly once.
+- A frame that wasn't measured to repeat clearly has no pitch, and is in no note.
+- Each note keeps a pitch that was measured in it, beside its nearest note. That note, the cents and
+  the reference add up to exactly that pitch.
+- The ornaments are exactly the notes that are shorter than the limit.
+
+## What's only tested
+
+Measuring how well a frame repeats, and at what pitch; that the notes and ornaments which were
+played are found, and in the right octave; finding the reference; and reading the samples, spelling
+the names and printing the tables. The best-path search is compared with trying every path. All the
+test recordings are synthetic: it hasn't been tried on a real fiddle.
