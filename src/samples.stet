@@ -66,14 +66,9 @@ fn Reader.add_numbers(edit self, text: [u8]) {
   var rest = text[text.skip(0, separators)..]
   while not rest.is_empty() {
     end = rest.find_in(separators) else rest.size
-    @samples.push(parse_sample(rest[..end]) else fail Problem.not_a_sample(@line_number))
+    @samples.push(rest[..end].to_f32() else fail Problem.not_a_sample(@line_number))
     rest = rest[rest.skip(end, separators)..]
   }
-}
-
-fn parse_sample(word: [u8]) -> F32? {
-  sample = try word.to_f32()
-  if sample.is_finite() { sample } else { none }
 }
 
 pub fn Reader.finish(take self, rate: Rate) -> Recording {
