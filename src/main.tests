@@ -85,3 +85,11 @@ test "a reader that goes away ends the tool with 141" with scenarios {
     expect process.wait_for_exit(1m) == 141
   })
 }
+
+test "--frames shows a cut's own pitch, an octave above the note before it" with scenarios {
+  var player = Player(8000)
+  for (note, ms) in [(62.0, 130), (74.0, 30), (71.0, 200)] { player.play(note, ms) }
+  with_tool(() => {
+    expect run_command("-r 8000 --frames", input: player.text()).stdout.contains("0.145\t587.3\n")
+  })
+}

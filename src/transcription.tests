@@ -165,3 +165,22 @@ test "a note that's held before it slides away is still a main note" {
   mains = heard(player).notes().filter(note => note.role is :main)
   expect mains.map(note => note.tuning.name()) == ["E5", "F#5"]
 }
+
+test "a cut that's an octave or a twelfth above the note before it is listed at its own pitch" {
+  (before, rest_ms, cut, after, expected, start, end) = each(
+    (62.0, 0, 74, 71.0, "D4 (D5) B4", 27, 32),
+    (67.0, 0, 79, 76.0, "G4 (G5) E5", 27, 31),
+    (57.0, 0, 76, 73.0, "A3 (E5) C#5", 27, 32),
+    (66.0, 300, 78, 74.0, "F#4 (F#5) D5", 86, 91),
+  )
+  var player = played([(before, 130)], 8000)
+  player.rest(rest_ms)
+  player.play(F64(cut), 30)
+  player.play(after, 200)
+  result = heard(player)
+  expect result.outline() == expected
+
+  ornament = result.events.filter(event => event.note is not none)[1]
+  expect (ornament.start - start).abs() <= 1 and (ornament.end - end).abs() <= 1
+  expect (result.notes()[1].tuning.measured - 100 * cut).abs() <= 2
+}
