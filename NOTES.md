@@ -18,6 +18,8 @@
 4. A moment's roughness doesn't throw a note into another octave, but a real leap is followed.
 5. A quick ornament is kept, and isn't mistaken for a main note.
 6. A fiddle that's tuned high or low isn't reported as a player who plays sharp or flat.
+7. A cut's name doesn't depend on the note before it. A cut is a brief, clear pitch that leads
+   straight into a note one to five semitones below it, and is never taken for roughness.
 
 ## Other rules that a user would notice
 - The list may be in one pair of square brackets, and `#` begins a comment.

@@ -47,6 +47,8 @@ pub fn Player.add_hum(edit self, hertz: F64, volume: F64) {
   }
 }
 
+pub fn Player.append(edit self, other: Player) { @samples.extend(other.samples) }
+
 pub fn Player.mix(edit self, other: Player) {
   for at, sample in other.samples { @samples[at] += sample }
 }

@@ -53,6 +53,60 @@ test "a gap in a note isn't filled in" {
 
 expect follow([]) == []
 
+// A perfect note, which repeats at every multiple of its period down to 160 Hz.
+fn perfect(pitch: Pitch, count: Size) -> List<Frame> {
+  below: List<Int> = [0, 1200, 1902, 2400, 2786, 3102]
+  in_range = below.filter(cents => pitch - cents >= 5150)
+  List.filled(count, frame_of(in_range.map(cents => (Pitch(pitch - cents), Aperiodicity(10)))))
+}
+
+fn noise(count: Size) -> List<Frame> { List.filled(count, frame_of([])) }
+
+fn silence(count: Size) -> List<Frame> { List.filled(count, Frame { dips: [], power: 0.0 }) }
+
+type CutPitch = Int where 6100 <= it <= 9300
+type Fall = Int where 60 <= it < 550
+type CutFrames = Int where 2 <= it <= 13
+type BlurFrames = Int where 0 <= it <= 3
+
+test "a cut gets its own pitch after any note, with or without a rest" (
+  cut: CutPitch,
+  fall: Fall,
+  length: CutFrames,
+  blur: BlurFrames,
+  rest: u8,
+) {
+  for semitones in -12..=24 {
+    before = cut - 100 * semitones
+    if before < 5500 { continue }
+
+    lead_in = perfect(before, 14) + silence(rest)
+    found = follow(lead_in + perfect(cut, length) + noise(blur) + perfect(cut - fall, 14))
+    expect found[lead_in.size..] == held(cut, length) + held(none, blur) + held(cut - fall, 14)
+  }
+}
+
+// A3, whose last four frames repeat just as well at A4.
+fn rough_end() -> List<Frame> { perfect(5700, 20) + perfect(6900, 4) }
+
+test "a jump stays in its note unless the next note is one to five semitones below it" {
+  next = each(5700, 6200, 6350, 7000, 7100)
+  expect follow(rough_end() + perfect(next, 20))[..24] == held(5700, 24)
+}
+
+test "a jump stays in its note unless it leads straight into the next" {
+  between = each(noise(4), silence(1), silence(60), perfect(5700, 3))
+  expect follow(rough_end() + between + perfect(6600, 20))[..24] == held(5700, 24)
+}
+
+test "a jump at the very end stays in its note" { expect follow(rough_end()) == held(5700, 24) }
+
+test "a cut's frame that only repeats clearly in the wrong octave doesn't get the cut's pitch" {
+  unclear = frame_of([(6900, 201), (5700, 10)])
+  found = follow(perfect(5700, 20) + [unclear] + perfect(6900, 4) + perfect(6600, 20))
+  expect found[20..25] == held(5700, 1) + held(6900, 4)
+}
+
 type Near = Int where 0 <= it <= 24
 type FewDips = List<(Near, Aperiodicity)> where 1 <= it.size <= 3
 type FewFrames = List<FewDips> where 1 <= it.size <= 5
