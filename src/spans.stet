@@ -9,7 +9,7 @@ import ./pitch { Pitch }
 pub const min_step_cents = 60
 
 // A pitch that's held for fewer frames is only the blur between two notes.
-const min_note_frames = 3
+pub const min_note_frames = 3
 
 // The frames from `start` up to but not including `end`. It's a note if it has a pitch.
 pub data Span { start: Size, end: Size, pitch: Pitch? }
@@ -32,7 +32,8 @@ pub spec fn Span.is_measured(self, pitches: [Pitch?]) -> Bool {
     }
 }
 
-pub fn divide(pitches: [Pitch?]) -> List<Span> {
+// A pitch that's held for fewer than `min_frames` is left unpitched.
+pub fn divide(pitches: [Pitch?], min_frames: Int = min_note_frames) -> List<Span> {
   claim tile(result, pitches.size)
   claim every span in result { span.is_measured(pitches) }
 
@@ -41,7 +42,7 @@ pub fn divide(pitches: [Pitch?]) -> List<Span> {
   for at, piece in pieces {
     invariant tile(spans, if at == 0 { 0 } else { pieces[at - 1].end })
 
-    if piece.total is not none and piece.size() >= min_note_frames {
+    if piece.total is not none and piece.size() >= min_frames {
       pitch = median(pitches, piece.start, piece.end)
       spans.push(Span { start: piece.start, end: piece.end, pitch })
     } else if edit spans.last() is some(last) and last.pitch is none {

@@ -3,6 +3,8 @@
 // A wave that repeats at its period also repeats at twice that, and a rough one may briefly seem to
 // repeat at half. So no frame can settle its own octave. The path pays in each frame where it isn't
 // on the favorite dip, and pays for each move. A slip isn't worth two octave moves, but a note is.
+// A cut can be as brief as a slip, so those are put back afterwards.
+import ./cuts
 import ./frames { Frame }
 import ./pitch { Pitch, semitone }
 import ./yin { Dip }
@@ -51,7 +53,17 @@ pub fn follow(frames: [Frame]) -> List<Pitch?> {
   path = cheapest_path(repeating.map(at => choices(frames[at])))
   var pitches: List<Pitch?> = List.filled(frames.size, none)
   for step, at in repeating { pitches[at] = clear_pitch(frames[at], path[step]) }
-  pitches
+  cuts.restore(pitches, frames.map(own_pitch), frames)
+}
+
+// The highest pitch at which the frame repeats clearly, unless that's the body ringing. It needn't
+// be the favorite, since the note before a cut may still be sounding under it.
+fn own_pitch(frame: Frame) -> Pitch? {
+  likely = frame.dips.filter(dip => {
+    dip.is_clear() and (dip.pitch <= shrill_pitch or dip == favorite_of(frame.dips))
+  })
+
+  likely.max_by(dip => dip.pitch)?.pitch
 }
 
 // The path may run through an unclear dip, to hold its octave, but that frame gets no pitch.

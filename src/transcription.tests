@@ -212,7 +212,9 @@ test "a cut is heard while the open string an octave below still rings" {
   var player = played([(62.0, 130), (74.0, 40), (71.0, 130)])
   var ringing = Player()
   ringing.rest(130)
-  ringing.play_shaped(40, [0.42], _ => (62.0, 1.0))
+
+  // It's loud enough to make D4 the favorite, but the wave still repeats clearly at D5.
+  ringing.play_shaped(40, [0.25], _ => (62.0, 1.0))
   player.mix(ringing)
   expect heard(player).outline() == "D4 (D5) B4"
 }
