@@ -10,6 +10,12 @@
   reference is looked for within a quarter tone of A = 440 Hz, so notes are named as they sound,
   unless `--reference` says otherwise.
 - **What's a clear repetition?** It's taken to be a YIN normalized difference of at most 0.2.
+- **When does a cut lead straight into a note?** It's taken to be within 15 ms, with no drop of
+  15 dB between them. So a rest of 15 ms or more parts them, and one of 10 ms may not. A cut is
+  brief if it's under 70 ms, whatever `--ornament-ms` says.
+- **Is 40 ms at the octave, in the middle of a high note, roughness or an ornament?** From G#4 up,
+  it's listed as an ornament if the note's odd harmonics vanish altogether. That's at odds with
+  rule 4, but the ticket on cuts asks for other octave jumps to be treated as they were.
 
 ## Rules that must always hold
 1. Notes never overlap, and notes and unpitched stretches together cover every frame exactly once.
@@ -33,7 +39,10 @@
 - A dip of 6 dB in a steady pitch is a change of bow, and parts two notes by one unpitched frame.
 - Pitches that are less than 60 cents apart run together as one note, whose pitch is their median.
 - A jump of an octave and back within about 55 ms is taken for a slip, unless the first pitch has
-  stopped repeating.
+  stopped repeating. From G#4 up, that's about 30 ms.
+- A cut's fall is taken to the nearest semitone, so it's from 60 to 549 cents.
+- A cut's pitch is the highest at which it repeats clearly. So a low note whose fundamental is very
+  weak can seem to end in one.
 - A slide of a semitone is usually part of its note. A wider one is listed before it, as an ornament
   if it's brief and otherwise as a `slide`.
 - The reference is the one that the main notes agree with best. Long notes count for more, and G3,

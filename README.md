@@ -60,6 +60,11 @@ four cores, and 900 MB.
 It exits with 1 for a bad list of samples, with 2 for a bad option or a file that can't be read, and
 with 3 if the output couldn't be written.
 
+A brief, clear pitch that leads straight into a note one to five semitones below it is a cut. It's
+listed at its own pitch, whatever note came before it. Any other brief jump of an octave is usually
+taken for roughness, and stays part of its note. Sound can't always tell the two apart, so a note
+that jumps an octave at its very end, just before such a step down, can be listed with a cut.
+
 It follows one note at a time, so a double stop may come out unpitched, or as one lower note. In a
 room with much echo, quick ornaments can be lost or land in the wrong octave.
 
@@ -75,6 +80,7 @@ For the notes that are worked out from any frames:
 ## What's only tested
 
 Measuring how well a frame repeats, and at what pitch; that the notes and ornaments which were
-played are found, and in the right octave; finding the reference; and reading the samples, spelling
-the names and printing the tables. The best-path search is compared with trying every path. All the
-test recordings are synthetic: it hasn't been tried on a real fiddle.
+played are found, and in the right octave; that a cut's name doesn't depend on the note before it;
+finding the reference; and reading the samples, spelling the names and printing the tables. The
+best-path search is compared with trying every path. All the test recordings are synthetic: it
+hasn't been tried on a real fiddle.
