@@ -47,6 +47,7 @@
   if it's brief and otherwise as a `slide`.
 - The reference is the one that the main notes agree with best. Long notes count for more, and G3,
   D4, A4 and E5 count eight times, since they're the open strings. It's one value for the recording.
+  One that they'd agree with better a cent further out, past the quarter tone, is a last resort.
 - `--reference` takes 220 to 880 Hz, and is rounded to a whole cent.
 - A note that's exactly between two names takes the upper one. The black notes are spelled C#, Eb,
   F#, G# and Bb.

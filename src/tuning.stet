@@ -46,8 +46,19 @@ const max_support_cents = 25
 pub fn find_reference(all: [Span]) -> Reference? {
   if all.all(span => span.pitch is none) { return none }
   candidates = List.filled_by(semitone + 1, at => Reference(at - semitone / 2))
-  candidates.max_by(reference => (all.sum(span => support(span, reference)), -reference.abs()))
+  candidates.max_by(reference => {
+    (is_peak(all, reference), agreement(all, reference), -reference.abs())
+  })
 }
+
+// At either end of the range, the agreement may still be rising toward a reference that's out of
+// range, at which the notes would be open strings. Stopping there would put them all out of tune.
+fn is_peak(all: [Span], reference: Reference) -> Bool {
+  here = agreement(all, reference)
+  here > 0 and here >= agreement(all, reference - 1) and here >= agreement(all, reference + 1)
+}
+
+fn agreement(all: [Span], reference: Reference) -> Int { all.sum(span => support(span, reference)) }
 
 fn support(span: Span, reference: Reference) -> Int {
   tuning = Tuning(span.pitch else return 0, reference)

@@ -47,3 +47,16 @@ test "there's no reference without a note" {
   expect find_reference([]) is none
   expect find_reference([Span { start: 0, end: 9, pitch: none }]) is none
 }
+
+test "a note beside an open string isn't taken for that string, played out of tune" {
+  expect found_in([7670]) == -30
+  expect found_in([7057, 5557, 5557, 6857]) == -43
+}
+
+test "a fiddle that's over a quarter tone sharp is flat of the next semitone, and still in tune" {
+  expect found_in([6265, 6965, 7165]) == -35
+}
+
+test "notes on both sides of a quarter tone don't leave the reference where none supports it" {
+  expect found_in([7545, 7655]) == -50
+}
