@@ -1,4 +1,6 @@
 // Finds the fiddle's reference pitch, and names notes against it.
+part proofs/tuning
+
 import ./pitch { Pitch, semitone }
 import ./spans { Span }
 
@@ -41,26 +43,62 @@ const open_string_weight = 8
 // A note that's this far out of tune with a reference says nothing for it.
 const max_support_cents = 25
 
+// Each note lasts for a frame or more, and is a whole number of semitones from the reference.
+pub spec fn are_in_tune(all: [Span], reference: Int) -> Bool {
+  every span in all {
+    if span.pitch is some(found) { span.start < span.end and (found - reference) % 100 == 0 }
+  }
+}
+
 // Returns the reference that the notes agree with best, or none if there are no notes. It isn't an
 // average, which a player's flat thirds would drag down.
 pub fn find_reference(all: [Span]) -> Reference? {
+  claim (result is none) == every span in all { span.pitch is none }
+  claim if result is some(found) { -50 <= found <= 50 }
+
+  // However the fiddle is tuned, a player who's in tune with it is never found to be sharp or flat.
+  claim every fiddle in -50..50 {
+    if are_in_tune(all, fiddle) and result is some(found) { are_in_tune(all, found) }
+  }
+
   if all.all(span => span.pitch is none) { return none }
   candidates = List.filled_by(semitone + 1, at => Reference(at - semitone / 2))
-  candidates.max_by(reference => {
+  best = candidates.max_by(reference => {
     (is_peak(all, reference), agreement(all, reference), -reference.abs())
   })
+
+  prove every fiddle in -50..50 {
+    if are_in_tune(all, fiddle) and best is some(found) { are_in_tune(all, found) }
+  } by {
+    if best is some(found) {
+      own_tuning_peaks(all, fiddle)
+      prove candidates[fiddle + 50] == fiddle
+      prove peaks_at(all, found)
+      no_other_peak(all, fiddle, found)
+    }
+  }
+
+  best
 }
 
 // At either end of the range, the agreement may still be rising toward a reference that's out of
 // range, at which the notes would be open strings. Stopping there would put them all out of tune.
 fn is_peak(all: [Span], reference: Reference) -> Bool {
+  claim result == peaks_at(all, reference)
+
   here = agreement(all, reference)
   here > 0 and here >= agreement(all, reference - 1) and here >= agreement(all, reference + 1)
 }
 
-fn agreement(all: [Span], reference: Reference) -> Int { all.sum(span => support(span, reference)) }
+fn agreement(all: [Span], reference: Reference) -> Int {
+  claim result == exact_agreement(all, reference)
+
+  all.sum(span => support(span, reference))
+}
 
 fn support(span: Span, reference: Reference) -> Int {
+  claim result == exact_support(span, reference)
+
   tuning = Tuning(span.pitch else return 0, reference)
   weight = if open_strings.has(tuning.note) { open_string_weight } else { 1 }
   span.size() * weight * max(max_support_cents - tuning.cents.abs(), 0)
