@@ -38,6 +38,8 @@
 - An unpitched frame always ends a note, so a scratch in the middle of one makes two.
 - A dip of 6 dB in a steady pitch is a change of bow, and parts two notes by one unpitched frame.
 - Pitches that are less than 60 cents apart run together as one note, whose pitch is their median.
+  If they're slurred, the blur between them can join pitches that are up to 80 cents apart.
+- A note's echo in a rest can be listed as an ornament, if it's within 40 dB of the playing.
 - A jump of an octave and back within about 55 ms is taken for a slip, unless the first pitch has
   stopped repeating. From G#4 up, that's about 30 ms.
 - A cut's fall is taken to the nearest semitone, so it's from 60 to 549 cents.

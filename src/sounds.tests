@@ -56,3 +56,23 @@ pub fn Player.mix(edit self, other: Player) {
 pub fn Player.recording(self) -> Recording { Recording { samples: @samples, rate: @rate } }
 
 pub fn Player.text(self) -> Text { @samples.map(sample => "{sample}\n").join("") }
+
+// Adds white noise to all that has been played.
+pub fn Player.add_hiss(edit self, volume: F64, seed: Int) {
+  var rng = random.new(seed)
+  for edit sample in @samples { sample += F32(volume * rng.normal()) }
+}
+
+// Adds a room's echo to all that has been played: eight reflections that come 5 to 80 ms late, the
+// later ones fainter. Together they're `volume` times as loud as the fiddle.
+pub fn Player.add_echo(edit self, volume: F64, seed: Int) {
+  var rng = random.new(seed)
+  delays_ms = List.filled_by(8, _ => 5 + rng.below(76))
+  gains = delays_ms.map(ms => (F64(-ms) / 40.0).exp())
+  scale = volume / math.dot(gains, gains).sqrt()
+  direct = copy @samples
+  for index, ms in delays_ms {
+    (delay, gain) = (@sample_count(ms) + index, F32(scale * gains[index]))
+    for at in delay..direct.size { @samples[at] += gain * direct[at - delay] }
+  }
+}

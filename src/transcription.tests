@@ -2,6 +2,7 @@
 import math
 import ./sounds { Player }
 import ./samples
+import ./tunes { Stroke, Tune }
 
 fn heard(player: Player, ornament_ms: Int = 70) -> Transcription {
   transcribe(frames.analyze(player.recording()), Settings { reference: none, ornament_ms })
@@ -247,3 +248,78 @@ test "roughness at a note's start, or at its end before a rest, isn't a cut" {
   player.play(66.0, 100)
   expect heard(player).outline() == "A3 A3 F#4"
 }
+
+fn Stroke.outline(self) -> Text {
+  if @is_ornament { "({name_of(@note)})" } else { name_of(@note) }
+}
+
+fn Tune.outline(self) -> Text { @strokes().map(stroke => stroke.outline()).join(" ") }
+
+// In thousandths of the fiddle's volume, so they're at least 20 dB and 26 dB below it.
+type Hiss = Int where 0 <= it <= 100
+type Echo = Int where 0 <= it <= 50
+
+// Expects the notes that were played, in their roles, with the fiddle's tuning and the player's.
+fn expect_tune(result: Transcription, tune: Tune) {
+  expect result.outline() == tune.outline()
+  expect result.reference is some(found) and (found - tune.fiddle_cents).abs() <= 2
+
+  notes = result.notes()
+  for at, stroke in tune.strokes() {
+    if stroke.is_ornament { continue }
+    expect notes[at].role is :main and (notes[at].tuning.cents - stroke.cents).abs() <= 3
+  }
+}
+
+test "any tune is written down as it was played, through hiss" (tune: Tune, hiss: Hiss, seed: u16) {
+  var player = tune.played()
+  player.add_hiss(F64(hiss) / 1000.0, seed)
+  result = heard(player)
+  expect_tune(result, tune)
+
+  strokes = tune.strokes()
+  for at, event in result.events.filter(event => event.note is not none) {
+    expect (5 * event.start - strokes[at].start_ms).abs() <= 25
+    expect (5 * event.end - strokes[at].end_ms).abs() <= 25
+  }
+}
+
+// In a rest the echo is all that sounds, so it may be listed. This leaves that out.
+fn heard_while_playing(player: Player, tune: Tune) -> Transcription {
+  var result = heard(player)
+  strokes = tune.strokes()
+  result.events.retain(event => {
+    strokes.any(stroke => stroke.start_ms <= 5 * (event.start + event.end) / 2 < stroke.end_ms)
+  })
+
+  result
+}
+
+test "any tune is written down as it was played, through a faint echo" (
+  tune: Tune,
+  hiss: Hiss,
+  echo: Echo,
+  seed: u16,
+) {
+  var player = tune.played()
+  player.add_echo(F64(echo) / 1000.0, seed)
+  player.add_hiss(F64(hiss) / 1000.0, seed)
+  expect_tune(heard_while_playing(player, tune), tune)
+}
+
+test "most tunes are written down as they were played, through an echo that's 10 dB down" {
+  set_time_limit(120s)
+  var right = 0, right_but_for_ornaments = 0
+  for seed in 0..100 {
+    tune = Tune.drawn(seed)
+    var player = tune.played()
+    player.add_echo(0.3, seed)
+    (found, expected) = (heard_while_playing(player, tune).outline(), tune.outline())
+    if found == expected { right += 1 }
+    if main_names(found) == main_names(expected) { right_but_for_ornaments += 1 }
+  }
+
+  expect right >= 90 and right_but_for_ornaments >= 97
+}
+
+fn main_names(outline: Str) -> Text { outline.words().filter(name => not name.has('(')).join(" ") }
