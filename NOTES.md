@@ -13,9 +13,10 @@
 - **When does a cut lead straight into a note?** It's taken to be within 15 ms, with no drop of
   15 dB between them. So a rest of 15 ms or more parts them, and one of 10 ms may not. A cut is
   brief if it's under 70 ms, whatever `--ornament-ms` says.
-- **Is 40 ms at the octave, in the middle of a high note, roughness or an ornament?** From G#4 up,
-  it's listed as an ornament if the note's odd harmonics vanish altogether. That's at odds with
-  rule 4, but the ticket on cuts asks for other octave jumps to be treated as they were.
+- **How long and how strong is a moment's roughness?** It's taken to be up to about 55 ms in a
+  note's middle, or 25 ms at either end, while the wave goes on repeating at the note's own pitch.
+  A change so sudden or so strong that it stops repeating there, or bends the pitch by most of a
+  semitone, can still be listed as an ornament in another octave, as a real leap would be.
 
 ## Rules that must always hold
 1. Notes never overlap, and notes and unpitched stretches together cover every frame exactly once.
@@ -40,8 +41,8 @@
 - Pitches that are less than 60 cents apart run together as one note, whose pitch is their median.
   If they're slurred, the blur between them can join pitches that are up to 80 cents apart.
 - A note's echo in a rest can be listed as an ornament, if it's within 40 dB of the playing.
-- A jump of an octave and back within about 55 ms is taken for a slip, unless the first pitch has
-  stopped repeating. From G#4 up, that's about 30 ms.
+- A jump of an octave, a twelfth or two octaves and back is taken for roughness within those limits,
+  even if it was played on purpose.
 - A cut's fall is taken to the nearest semitone, so it's from 60 to 549 cents.
 - A cut's pitch is the highest at which it repeats clearly. So a low note whose fundamental is very
   weak can seem to end in one.

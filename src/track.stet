@@ -37,8 +37,15 @@ const gap_cost = slip_cost / 2
 // The intervals that come from taking 2, 3 or 4 periods for one.
 const slip_intervals = [1200, 1902, 2400]
 
-// One place where the path may be in a frame.
-data Choice { dip: Dip?, cost: Int }
+// On a low note, the frames on either side of a sudden change can each be out by 45 cents.
+const slip_tolerance = 90
+
+// One place where the path may be in a frame, and that frame's favorite.
+data Choice { dip: Dip?, favorite: Dip }
+
+fn Choice.cost(self) -> Int {
+  if @dip is none { skip_cost } else if @dip == @favorite { 0 } else { other_dip_cost }
+}
 
 pub fn follow(frames: [Frame]) -> List<Pitch?> {
   claim result.size == frames.size
@@ -75,9 +82,8 @@ fn clear_pitch(frame: Frame, choice: Int) -> Pitch? {
 // There's a choice for each dip, in order, and then one for having no pitch.
 fn choices(frame: Frame) -> List<Choice> {
   favorite = favorite_of(frame.dips)
-  var all =
-    frame.dips.map(dip => Choice { dip, cost: if dip == favorite { 0 } else { other_dip_cost } })
-  all.push(Choice { dip: none, cost: skip_cost })
+  var all = frame.dips.map(dip => Choice { dip, favorite })
+  all.push(Choice { dip: none, favorite })
   all
 }
 
@@ -95,13 +101,26 @@ fn can_replace(dip: Dip, deepest: Dip) -> Bool {
     and dip.aperiodicity <= deepest.aperiodicity + margin
 }
 
-fn move_cost(from: Dip?, to: Dip?) -> Int {
-  if from is none and to is none { return 0 }
-  (some(before), some(after)) = (from, to) else return gap_cost
+fn move_cost(from: Choice, to: Choice) -> Int {
+  if from.dip is none and to.dip is none { return 0 }
+  (some(before), some(after)) = (from.dip, to.dip) else return gap_cost
   interval = (after.pitch - before.pitch).abs()
-  if slip_intervals.any(slip => (interval - slip).abs() <= semitone / 2) { return slip_cost }
+  if slip_intervals.any(slip => is_near(interval, slip))
+      or is_same_sound(before, after, from.favorite)
+      or is_same_sound(after, before, to.favorite) {
+    return slip_cost
+  }
+
   min(cost_per_semitone * interval / semitone, max_step_cost)
 }
+
+// A move between a frame's favorite and another of its dips isn't a change of note, so it's a slip
+// at any interval. Or else a slip could be had for two cheap leaps, by way of such a dip.
+fn is_same_sound(dip: Dip, neighbor: Dip, favorite: Dip) -> Bool {
+  dip != favorite and is_near(neighbor.pitch, favorite.pitch)
+}
+
+fn is_near(a: Int, b: Int) -> Bool { (a - b).abs() <= slip_tolerance }
 
 // The cheapest way to reach a choice: its total cost, and the choice before it.
 data Arrival { total: Int, from: Int }
@@ -109,7 +128,9 @@ data Arrival { total: Int, from: Int }
 // Returns the position of the choice to make in each frame.
 fn cheapest_path(trellis: [List<Choice>]) -> List<Int> {
   first = trellis.first() else return []
-  var arrivals: List<List<Arrival>> = [first.map(choice => Arrival { total: choice.cost, from: 0 })]
+  var arrivals: List<List<Arrival>> = [
+    first.map(choice => Arrival { total: choice.cost(), from: 0 }),
+  ]
   for at in 1..trellis.size {
     next = trellis[at].map(choice => best_arrival(trellis[at - 1], arrivals[at - 1], choice))
     arrivals.push(next)
@@ -129,7 +150,7 @@ fn cheapest_path(trellis: [List<Choice>]) -> List<Int> {
 fn best_arrival(previous: [Choice], reached: [Arrival], choice: Choice) -> Arrival {
   var best = Arrival { total: Int.max_value(), from: 0 }
   for from, earlier in previous {
-    total = reached[from].total + move_cost(earlier.dip, choice.dip) + choice.cost
+    total = reached[from].total + move_cost(earlier, choice) + choice.cost()
     if total < best.total { best = Arrival { total, from } }
   }
 

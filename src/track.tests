@@ -86,6 +86,28 @@ test "a cut gets its own pitch after any note, with or without a rest" (
   }
 }
 
+type NotePitch = Int where 5500 <= it <= 8800
+type RoughFrames = Int where 1 <= it <= 10
+
+test "50 ms at any note's octave, twelfth or double octave stays in that note" (
+  note: NotePitch,
+  length: RoughFrames,
+) {
+  for interval in [1200, 1902, 2400] {
+    found = follow(perfect(note, 20) + perfect(note + interval, length) + perfect(note, 20))
+    expect found == held(note, 40 + length)
+  }
+}
+
+test "a leap of an octave, a twelfth or two octaves is followed from 60 ms" (note: NotePitch) {
+  for interval in [1200, 1902, 2400] {
+    expect follow(perfect(note, 20) + perfect(note + interval, 12) + perfect(note, 20))
+      == held(note, 20) + held(note + interval, 12) + held(note, 20)
+    expect follow(perfect(note + interval, 20) + perfect(note, 12) + perfect(note + interval, 20))
+      == held(note + interval, 20) + held(note, 12) + held(note + interval, 20)
+  }
+}
+
 // A3, whose last four frames repeat just as well at A4.
 fn rough_end() -> List<Frame> { perfect(5700, 20) + perfect(6900, 4) }
 
@@ -115,10 +137,8 @@ fn path_cost(trellis: [List<Choice>], path: [Int]) -> Int {
   var total = 0
   for at, position in path {
     choice = trellis[at][position]
-    total += choice.cost
-    if at > 0 {
-      total += move_cost(trellis[at - 1][path[at - 1]].dip, choice.dip)
-    }
+    total += choice.cost()
+    if at > 0 { total += move_cost(trellis[at - 1][path[at - 1]], choice) }
   }
 
   total

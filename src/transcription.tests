@@ -1,8 +1,9 @@
 // These tests go all the way from sound to notes.
 import math
+import random
 import ./sounds { Player }
 import ./samples
-import ./tunes { Stroke, Tune }
+import ./tunes { Recorder, Stroke, Tone, Tune }
 
 fn heard(player: Player, ornament_ms: Int = 70) -> Transcription {
   transcribe(frames.analyze(player.recording()), Settings { reference: none, ornament_ms })
@@ -247,6 +248,95 @@ test "roughness at a note's start, or at its end before a rest, isn't a cut" {
 
   player.play(66.0, 100)
   expect heard(player).outline() == "A3 A3 F#4"
+}
+
+type Roughness = odd_harmonics_vanish | octave_below_sounds
+type AnyNote = Int where 55 <= it <= 88
+type FadeMs = Int where 0 <= it <= 10
+
+// A note of 300 ms with a moment's roughness, which comes and goes over `fade_ms`.
+data RoughNote { note: AnyNote, tone: Tone, recorder: Recorder, kind: Roughness, fade_ms: FadeMs }
+
+fn RoughNote.played(self, from_ms: Int, to_ms: Int) -> Player {
+  harmonics = @tone.harmonics()
+  odd = List.filled_by(harmonics.size, at => if at % 2 == 0 { harmonics[at] } else { 0.0 })
+  (added_note, volume) = match @kind {
+    :odd_harmonics_vanish => (@note, -1.0)
+    // Much louder, and the wave would stop repeating at the note, as it does in a real leap.
+    :octave_below_sounds => (@note - 12, 0.2)
+  }
+
+  var player = Player(@recorder.rate), added = Player(@recorder.rate)
+  player.play_shaped(300, harmonics, _ => (F64(@note), 1.0))
+  added.play_shaped(300, odd, at => {
+    outside_ms = max(F64(from_ms) - at, at - F64(to_ms))
+    (F64(added_note), volume * (1.0 - outside_ms / (F64(@fade_ms) + 0.01)).clamp(0.0, 1.0))
+  })
+
+  player.mix(added)
+  player
+}
+
+fn names_in(player: Player) -> List<Text> {
+  var names = heard(player).notes().map(note => note.tuning.name())
+  names.dedup()
+  names
+}
+
+// The note in each tone, with each kind of roughness. The note picks the recorders and the fades.
+fn rough_versions(note: AnyNote) -> List<RoughNote> {
+  var rng = random.new(note), all = List<RoughNote>()
+  for tone in Tone.all {
+    for kind in Roughness.all {
+      recorder = Recorder.all[rng.below(Recorder.all.size)]
+      all.push(RoughNote { note, tone, recorder, kind, fade_ms: rng.below(11) })
+    }
+  }
+
+  all
+}
+
+test "up to 40 ms of roughness in a note's middle doesn't change its octave, from G3 to E6" {
+  set_time_limit(120s)
+  note = each(55..=88)
+  for at, rough in rough_versions(note) {
+    (start_ms, ms) = (100 + at, 40 - 10 * ((note + at) % 3))
+    expect names_in(rough.played(start_ms, start_ms + ms)) == [name_of(note)]
+  }
+}
+
+test "20 ms of roughness at either end of a note doesn't change its octave, from G3 to E6" {
+  set_time_limit(120s)
+  note = each(55..=88)
+  for rough in rough_versions(note) {
+    expect names_in(rough.played(0, 20)) == [name_of(note)]
+    expect names_in(rough.played(280, 300)) == [name_of(note)]
+  }
+}
+
+test "a high note whose odd harmonics fade out for 40 ms stays whole" {
+  (note, expected) = each((68, "G#4"), (69, "A4"), (76, "E5"), (88, "E6"))
+  rough = RoughNote {
+    note,
+    tone: :bowed,
+    recorder: :disk,
+    kind: :odd_harmonics_vanish,
+    fade_ms: 10,
+  }
+
+  expect heard(rough.played(120, 160)).outline() == expected
+}
+
+test "a low note stays in its octave, though its roughness puts the frames around it out of tune" {
+  rough = RoughNote {
+    note: 55,
+    tone: :mellow,
+    recorder: :dictation,
+    kind: :odd_harmonics_vanish,
+    fade_ms: 5,
+  }
+
+  expect names_in(rough.played(108, 141)) == ["G3"]
 }
 
 fn Stroke.outline(self) -> Text {
