@@ -37,6 +37,7 @@
 - A pitch has to last 15 ms to be a note. Anything briefer is listed as unpitched, though `--frames`
   shows its pitch.
 - An unpitched frame always ends a note, so a scratch in the middle of one makes two.
+  So does roughness that comes and goes at once, whose frames are then listed as unpitched.
 - A dip of 6 dB in a steady pitch is a change of bow, and parts two notes by one unpitched frame.
 - Pitches that are less than 60 cents apart run together as one note, whose pitch is their median.
   If they're slurred, the blur between them can join pitches that are up to 80 cents apart.

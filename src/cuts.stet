@@ -18,7 +18,7 @@ const max_cut_frames = 13
 const fall_limit_cents = 5 * semitone + semitone / 2
 
 // The change from one pitch to the next can blur this many frames.
-const max_blur_frames = 3
+pub const max_blur_frames = 3
 
 // 15 dB. A short rest leaves no more frames unpitched than a blur does, but it's this much quieter.
 const rest_share = 0.03
@@ -53,6 +53,6 @@ fn is_cut(span: Span, notes: [Span], frames: [Frame]) -> Bool {
 
 fn leads_straight_into(span: Span, next: Span, frames: [Frame]) -> Bool {
   between = frames[span.end..max(span.end, next.start)]
-  power = frames[(span.start + span.end) / 2].power
+  power = frames[span.middle()].power
   between.size <= max_blur_frames and between.all(frame => frame.power >= rest_share * power)
 }

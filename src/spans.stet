@@ -15,6 +15,7 @@ pub const min_note_frames = 3
 pub data Span { start: Size, end: Size, pitch: Pitch? }
 
 pub fn Span.size(self) -> Int { @end - @start }
+pub fn Span.middle(self) -> Int { (@start + @end) / 2 }
 
 // The spans follow each other from frame 0 to `frame_count`, with no gap and no overlap.
 pub spec fn tile(spans: [Span], frame_count: Int) -> Bool {

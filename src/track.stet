@@ -65,7 +65,7 @@ pub fn follow(frames: [Frame]) -> List<Pitch?> {
 
 // The highest pitch at which the frame repeats clearly, unless that's the body ringing. It needn't
 // be the favorite, since the note before a cut may still be sounding under it.
-fn own_pitch(frame: Frame) -> Pitch? {
+pub fn own_pitch(frame: Frame) -> Pitch? {
   likely = frame.dips.filter(dip => {
     dip.is_clear() and (dip.pitch <= shrill_pitch or dip == favorite_of(frame.dips))
   })

@@ -2,6 +2,7 @@
 import ./bowing
 import ./frames { Frame, frame_ms }
 import ./pitch { Pitch }
+import ./roughness
 import ./spans { Span }
 import ./track
 import ./tuning { Reference, Tuning }
@@ -53,7 +54,8 @@ pub fn transcribe(frames: [Frame], settings: Settings) -> Transcription {
     }
   }
 
-  pitches = bowing.part_repeated_notes(track.follow(frames), frames)
+  bowed = bowing.part_repeated_notes(track.follow(frames), frames)
+  pitches = roughness.drop_patches(bowed, frames)
   all = spans.divide(pitches)
   reference = settings.reference else reference_from(all, pitches, settings.ornament_ms)
   events = all.map(span => Event {

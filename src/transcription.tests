@@ -60,8 +60,8 @@ test "a note whose odd harmonics drop out for a moment stays in its octave" {
   player.play_shaped(40, [0.0, 0.7, 0.0, 0.3, 0.0, 0.15], _ => (57.0, 1.0))
   player.play(57.0, 120)
 
-  // The wave doesn't repeat across either sudden change, so the note is in three parts.
-  expect heard(player).outline() == "A3 (A3) A3"
+  // The wave doesn't repeat across either sudden change, so this parts the note as a scratch would.
+  expect heard(player).outline() == "A3 A3"
 }
 
 test "the last note's echo doesn't drag the next one down to a pitch that they share" {
@@ -277,8 +277,9 @@ fn RoughNote.played(self, from_ms: Int, to_ms: Int) -> Player {
   player
 }
 
+// Roughness may part a note in two, so this leaves out repeats. An ornament is in parentheses.
 fn names_in(player: Player) -> List<Text> {
-  var names = heard(player).notes().map(note => note.tuning.name())
+  var names = heard(player).outline().words().map(name => "{name}")
   names.dedup()
   names
 }
@@ -296,7 +297,7 @@ fn rough_versions(note: AnyNote) -> List<RoughNote> {
   all
 }
 
-test "up to 40 ms of roughness in a note's middle doesn't change its octave, from G3 to E6" {
+test "up to 40 ms of roughness in a note's middle adds no other note, from G3 to E6" {
   set_time_limit(120s)
   note = each(55..=88)
   for at, rough in rough_versions(note) {
@@ -305,7 +306,7 @@ test "up to 40 ms of roughness in a note's middle doesn't change its octave, fro
   }
 }
 
-test "20 ms of roughness at either end of a note doesn't change its octave, from G3 to E6" {
+test "20 ms of roughness at either end of a note adds no other note, from G3 to E6" {
   set_time_limit(120s)
   note = each(55..=88)
   for rough in rough_versions(note) {
