@@ -1,4 +1,6 @@
+import ./plain_yin
 import ./sounds { Player }
+import ./tunes { Tone }
 
 fn middle_frame(recording: Recording) -> Frame {
   frames = analyze(recording)
@@ -76,4 +78,67 @@ test "a click or a sudden offset has no clear dip, wherever it falls in a frame"
   position = each(400..440)
   expect not has_clear_dip(List.filled_by(800, at => if at == position { 1.0 } else { 0.0 }))
   expect not has_clear_dip(List.filled_by(800, at => if at >= position { 1.0 } else { 0.0 }))
+}
+
+// The mean of the samples within `reach` of each one. It's 0 too near either end.
+fn plain_average(wave: [F64], reach: Int) -> List<F64> {
+  List.filled_by(wave.size, at => if reach <= at < wave.size - reach {
+    wave[at - reach..at + reach + 1].sum() / F64(2 * reach + 1)
+  } else {
+    0.0
+  })
+}
+
+// Takes away the average over 5 ms, twice, and then averages over a quarter of a millisecond.
+fn plain_band_pass(recording: Recording) -> List<F64> {
+  var wave = recording.samples.map(sample => F64(sample))
+  for _ in 0..2 {
+    rumble = plain_average(wave, recording.rate / 400)
+    for at, level in rumble { wave[at] -= level }
+  }
+
+  plain_average(wave, recording.rate / 8000)
+}
+
+type FineRate = Int where 22_050 <= it <= 48_000
+type AnyNote = Int where 53 <= it <= 93
+type ChangeMs = Int where 5 <= it <= 30
+type Percent = Int where 0 <= it <= 100
+
+// 35 ms in which one note gives way to another.
+data Change { rate: FineRate, tone: Tone, from: AnyNote, to: AnyNote, ms: ChangeMs, hiss: Percent }
+
+fn Change.recording(self, seed: Int) -> Recording {
+  var player = Player(@rate)
+  player.play_shaped(
+    35,
+    @tone.harmonics(),
+    at => (F64(if at < F64(@ms) { @from } else { @to }), 1.0),
+  )
+  player.add_hiss(F64(@hiss) / 50.0, seed)
+  player.recording()
+}
+
+test "a frame's dips are those that a plain YIN finds at its middle" (change: Change, seed: u16) {
+  (recording, rate) = (change.recording(seed), change.rate)
+  wave = plain_band_pass(recording)
+  middle = rate * 175 / 10_000  // The fourth frame is from 15 to 20 ms.
+  all = plain_yin.differences(time => wave[middle + time.to_int_clamped(-999, 999)], rate)
+
+  var dips = copy analyze(recording)[3].dips
+  for delay in plain_yin.minima(all) {
+    // Between two samples a dip can be deeper, but by no more than the wave differs from itself
+    // half a sample later.
+    at_sample = plain_yin.normalized(all[delay], all, delay)
+    deepest = plain_yin.normalized(all[delay] - all[1] / 4.0, all, delay)
+    if dips.first() is some(dip) and (plain_yin.period(dip.pitch, rate) - F64(delay)).abs() < 0.6 {
+      expect deepest - 0.001 <= F64(dip.aperiodicity) <= at_sample + 1.001
+      dips.remove(0)
+    } else {
+      // It's too shallow to follow, or above MIDI's highest note.
+      expect at_sample > 500.0 or F64(delay) < plain_yin.period(12_700, rate) + 0.5
+    }
+  }
+
+  expect dips == []
 }
