@@ -2,6 +2,8 @@
 //
 // This compares measured pitches with each other, and knows nothing of note names. So a note that's
 // halfway between C and C sharp stays one note.
+part proofs/spans
+
 import ./pitch { Pitch }
 
 // Frames whose pitches are nearer than this belong to one note. That's wider than a vibrato's swing
@@ -33,15 +35,71 @@ pub spec fn Span.is_measured(self, pitches: [Pitch?]) -> Bool {
     }
 }
 
+// At most half of the frames are lower than `middle`, and fewer than half are higher.
+pub spec fn is_median(middle: Int, pitches: [Pitch?]) -> Bool {
+  2 * pitches.count(found => found is some(other) and other < middle) <= pitches.size
+    and 2 * pitches.count(found => found is some(other) and other > middle) < pitches.size
+}
+
+// The frames from `start` up to `end` all have pitches, and no two are 60 cents apart.
+pub spec fn is_steady(pitches: [Pitch?], start: Int, end: Int) -> Bool {
+  0 <= start < end <= pitches.size and every one in start..end {
+    every other in start..end {
+      pitches[one] is some(a) and pitches[other] is some(b) and a - b < 60
+    }
+  }
+}
+
+pub spec fn stands_alone(pitches: [Pitch?], start: Int, end: Int) -> Bool {
+  is_steady(pitches, start, end)
+    and (start == 0 or pitches[start - 1] is none)
+    and (end == pitches.size or pitches[end] is none)
+}
+
 // A pitch that's held for fewer than `min_frames` is left unpitched.
 pub fn divide(pitches: [Pitch?], min_frames: Int = min_note_frames) -> List<Span> {
   claim tile(result, pitches.size)
   claim every span in result { span.is_measured(pitches) }
+  claim every span in result {
+    if span.pitch is some(middle) {
+      span.end - span.start >= min_frames and is_median(middle, pitches[span.start..span.end])
+    }
+  }
+
+  // A steady pitch with none on either side is one whole note, if it's held for long enough.
+  claim every start in 0..pitches.size {
+    every end in start + min_frames..=pitches.size {
+      if stands_alone(pitches, start, end) {
+        any span in result {
+          span.pitch is not none and span.start == start and span.end == end
+        }
+      }
+    }
+  }
+
+  // A pitch that's steady for 25 ms is never left wholly unpitched.
+  claim every start in 0..pitches.size {
+    if min_frames <= 3 and is_steady(pitches, start, start + 5) {
+      any span in result {
+        span.pitch is not none and span.start < start + 5 and start < span.end
+      }
+    }
+  }
 
   var spans = List<Span>()
   pieces = steady_pieces(pitches)
   for at, piece in pieces {
     invariant tile(spans, if at == 0 { 0 } else { pieces[at - 1].end })
+
+    invariant every done in 0..at {
+      if pieces[done].total is not none and pieces[done].size() >= min_frames {
+        any span in spans {
+          span.pitch is not none
+            and span.start == pieces[done].start
+            and span.end == pieces[done].end
+        }
+      }
+    }
 
     if piece.total is not none and piece.size() >= min_frames {
       pitch = median(pitches, piece.start, piece.end)
@@ -53,15 +111,43 @@ pub fn divide(pitches: [Pitch?], min_frames: Int = min_note_frames) -> List<Span
     }
   }
 
+  prove every start in 0..pitches.size {
+    every end in start + min_frames..=pitches.size {
+      if stands_alone(pitches, start, end) {
+        any span in spans {
+          span.pitch is not none and span.start == start and span.end == end
+        }
+      }
+    }
+  } by {
+    alone_is_one_piece(pieces, pitches, start, end)
+  }
+
+  prove every start in 0..pitches.size {
+    if min_frames <= 3 and is_steady(pitches, start, start + 5) {
+      any span in spans {
+        span.pitch is not none and span.start < start + 5 and start < span.end
+      }
+    }
+  } by {
+    steady_has_long_piece(pieces, pitches, start)
+  }
+
   spans
 }
 
 // The median ignores a slide into the note, and the blur at its ends.
 pub fn median(pitches: [Pitch?], start: Int, end: Int) -> Pitch {
   claim any frame in start..end { pitches[frame] == result }
+  claim is_median(result, pitches[start..end])
 
   measured = pitches[start..end].map(found => found else panic("a note's frames have pitches"))
-  measured.sorted()[measured.size / 2]
+  ordered = measured.sorted()
+  middle = ordered[measured.size / 2]
+  proof middle_of_sorted(ordered)
+  prove ordered.count(other => other < middle) == measured.count(other => other < middle)
+  prove ordered.count(other => other > middle) == measured.count(other => other > middle)
+  middle
 }
 
 // Frames in a row that all have a pitch, with the sum of those, or that all have none.
@@ -78,20 +164,37 @@ spec fn are_pieces_of(pieces: [Piece], pitches: [Pitch?], end: Int) -> Bool {
 
 spec fn Piece.is_sound(self, pitches: [Pitch?]) -> Bool {
   @start < @end <= pitches.size
-    and if @total is not none {
-      every frame in @start..@end { pitches[frame] is not none }
+    and if @total is some(total) {
+      (every frame in @start..@end { pitches[frame] is not none })
+        and total == pitches[@start..@end].sum(found => found else 0)
+    } else {
+      @end == @start + 1 and pitches[@start] is none
     }
+}
+
+// They aren't one note, since one has no pitch or their means are too far apart.
+spec fn are_apart(first: Piece, second: Piece) -> Bool {
+  (some(first_total), some(second_total)) = (first.total, second.total) else return true
+  first.start >= first.end
+    or second.start >= second.end
+    or (first_total / (first.end - first.start) - second_total / (second.end - second.start)).abs()
+      >= 60
 }
 
 // Each frame joins the piece before it if it's near that piece's mean, and the result may then join
 // the one before that. So a wide vibrato that strays from its note is taken back when it returns.
 fn steady_pieces(pitches: [Pitch?]) -> List<Piece> {
   claim are_pieces_of(result, pitches, pitches.size)
+  claim every at in 1..result.size { are_apart(result[at - 1], result[at]) }
 
   var pieces = List<Piece>()
   for at, found in pitches {
     var piece = Piece { start: at, end: at + 1, total: found }
     while pieces.last() is some(last) and joined(last, piece) is some(longer) {
+      invariant are_pieces_of(pieces, pitches, piece.start)
+      invariant piece.end == at + 1 and piece.is_sound(pitches)
+      invariant every i in 1..pieces.size { are_apart(pieces[i - 1], pieces[i]) }
+
       piece = longer
       _ = pieces.pop()
     }

@@ -73,7 +73,6 @@ pub fn find_reference(all: [Span]) -> Reference? {
     if best is some(found) {
       own_tuning_peaks(all, fiddle)
       prove candidates[fiddle + 50] == fiddle
-      prove peaks_at(all, found)
       no_other_peak(all, fiddle, found)
     }
   }
