@@ -25,6 +25,18 @@ pub data Settings {
 
 spec fn Event.covers(self, frame: Int) -> Bool { @start <= frame < @end }
 
+spec fn Transcription.has_note_in(self, start: Int, end: Int) -> Bool {
+  any event in @events {
+    event.note is not none and event.start < end and start < event.end
+  }
+}
+
+spec fn are_in_tune(events: [Event], fiddle: Int) -> Bool {
+  every event in events {
+    if event.note is some(note) { (note.tuning.measured - fiddle) % 100 == 0 }
+  }
+}
+
 pub fn transcribe(frames: [Frame], settings: Settings) -> Transcription {
   // Each frame is in exactly one note or unpitched stretch, and those are in order.
   claim every frame in 0..frames.size { result.events.count(event => event.covers(frame)) == 1 }
@@ -54,8 +66,54 @@ pub fn transcribe(frames: [Frame], settings: Settings) -> Transcription {
     }
   }
 
-  bowed = bowing.part_repeated_notes(track.follow(frames), frames)
-  pitches = roughness.drop_patches(bowed, frames)
+  // A note that holds its pitch is never a slide.
+  claim every event in result.events {
+    if event.note?.role == :slide {
+      not spans.is_steady(note_pitches(frames), event.start, event.end)
+    }
+  }
+
+  // A note's pitch is the median of its frames'.
+  claim every event in result.events {
+    if event.note is some(note) {
+      spans.is_median(note.tuning.measured, note_pitches(frames)[event.start..event.end])
+    }
+  }
+
+  // A steady pitch is listed if it lasts for 25 ms, or for 15 ms with no pitch on either side.
+  claim every start in 0..frames.size {
+    if spans.is_steady(note_pitches(frames), start, start + 5) {
+      result.has_note_in(start, start + 5)
+    }
+  }
+
+  claim every start in 0..frames.size {
+    every end in start + 3..=frames.size {
+      if spans.stands_alone(note_pitches(frames), start, end) {
+        any event in result.events {
+          event.note is not none and event.start == start and event.end == end
+        }
+      }
+    }
+  }
+
+  // A reference that's given is the one that's used. Otherwise any note gives one near 440 Hz.
+  claim if settings.reference is not none {
+    result.reference == settings.reference
+  } else if result.reference is some(found) {
+    -50 <= found <= 50 and result.has_note_in(0, frames.size)
+  }
+
+  // If the notes are all in tune with a fiddle, however that's tuned, none is shown sharp or flat.
+  claim every fiddle in -50..50 {
+    if settings.reference is none and are_in_tune(result.events, fiddle) {
+      every event in result.events {
+        if event.note is some(note) { note.tuning.cents == 0 }
+      }
+    }
+  }
+
+  pitches = note_pitches(frames)
   all = spans.divide(pitches)
   reference = settings.reference else reference_from(all, pitches, settings.ornament_ms)
   events = all.map(span => Event {
@@ -71,7 +129,29 @@ pub fn transcribe(frames: [Frame], settings: Settings) -> Transcription {
     covered_once(events, frame)
   }
 
+  prove every fiddle in -50..50 {
+    if are_in_tune(events, fiddle) { tuning.are_in_tune(all, fiddle) }
+  } by {
+    prove every at, span in all { span.pitch == events[at].note?.tuning.measured }
+  }
+
+  prove if reference is some(found) and tuning.are_in_tune(all, found) {
+    every event in events {
+      if event.note is some(note) { note.tuning.cents == 0 }
+    }
+  }
+
   Transcription { reference, events }
+}
+
+// The pitches that the notes are made of: the tracked ones, less bow changes and rough patches.
+fn note_pitches(frames: [Frame]) -> List<Pitch?> {
+  claim result.size == frames.size
+  claim every at, chosen in result {
+    if chosen is some(found) { frames[at].repeats_clearly_at(found) }
+  }
+
+  roughness.drop_patches(bowing.part_repeated_notes(track.follow(frames), frames), frames)
 }
 
 // Events that follow each other from frame 0 cover each frame up to their end once.
@@ -89,6 +169,12 @@ proof fn covered_once(events: [Event], frame: Int) {
 
 // Only a main note is aimed at a pitch, so the others count only if there's nothing else to go by.
 fn reference_from(all: [Span], pitches: [Pitch?], ornament_ms: Int) -> Reference? {
+  claim (result is none) == every span in all { span.pitch is none }
+  claim if result is some(found) { -50 <= found <= 50 }
+  claim every fiddle in -50..50 {
+    if tuning.are_in_tune(all, fiddle) and result is some(found) { tuning.are_in_tune(all, found) }
+  }
+
   mains =
     all.filter(span => span.pitch is not none and role_of(span, pitches, ornament_ms) is :main)
   tuning.find_reference(if mains.is_empty() { all } else { mains })
