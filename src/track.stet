@@ -7,6 +7,7 @@
 import ./cuts
 import ./frames { Frame }
 import ./pitch { Pitch, semitone }
+import ./spans
 import ./yin { Dip }
 
 // The favorite is the deepest dip, or a harmonic of it that's within this much. While the last note
@@ -55,17 +56,46 @@ pub fn follow(frames: [Frame]) -> List<Pitch?> {
     if chosen is some(found) { frames[at].repeats_clearly_at(found) }
   }
 
+  // Each frame of a cut has its own pitch, whatever the path made of it. The rest are on the path.
+  spec own_spans = spans.divide(frames.map(own_pitch), 2)
+  spec path = path_pitches(frames)
+  claim every at, found in result {
+    found
+      == if cuts.is_in_cut(at, own_spans, spans.divide(path), frames) {
+        own_pitch(frames[at])
+      } else {
+        path[at]
+      }
+  }
+
+  cuts.restore(path_pitches(frames), frames.map(own_pitch), frames)
+}
+
+fn path_pitches(frames: [Frame]) -> List<Pitch?> {
+  claim result.size == frames.size
+  claim every at, chosen in result {
+    if chosen is some(found) { frames[at].repeats_clearly_at(found) }
+  }
+
   // The path steps straight over the other frames, so it remembers its octave across a gap.
   repeating = List.filled_by(frames.size, at => at).filter(at => frames[at].has_clear_dip())
   path = cheapest_path(repeating.map(at => choices(frames[at])))
   var pitches: List<Pitch?> = List.filled(frames.size, none)
   for step, at in repeating { pitches[at] = clear_pitch(frames[at], path[step]) }
-  cuts.restore(pitches, frames.map(own_pitch), frames)
+  pitches
 }
 
 // The highest pitch at which the frame repeats clearly, unless that's the body ringing. It needn't
 // be the favorite, since the note before a cut may still be sounding under it.
 pub fn own_pitch(frame: Frame) -> Pitch? {
+  claim never panics
+  claim if result is some(found) { frame.repeats_clearly_at(found) }
+  claim every dip in frame.dips {
+    if dip.aperiodicity <= 200 and dip.pitch <= 9000 {
+      result is some(found) and found >= dip.pitch
+    }
+  }
+
   likely = frame.dips.filter(dip => {
     dip.is_clear() and (dip.pitch <= shrill_pitch or dip == favorite_of(frame.dips))
   })
@@ -88,8 +118,13 @@ fn choices(frame: Frame) -> List<Choice> {
 }
 
 fn favorite_of(dips: [Dip]) -> Dip {
+  require not dips.is_empty()
+
+  claim never panics
+  claim dips.has(result) and every dip in dips { result.aperiodicity <= dip.aperiodicity + 150 }
+
   deepest = dips.min_by(dip => dip.aperiodicity) else panic("the frame has a dip")
-  dips.filter(dip => can_replace(dip, deepest)).max_by(dip => dip.pitch)
+  dips.filter(dip => dip == deepest or can_replace(dip, deepest)).max_by(dip => dip.pitch)
     else panic("the deepest is among them")
 }
 
