@@ -4,6 +4,8 @@
 // repeat at half. So no frame can settle its own octave. The path pays in each frame where it isn't
 // on the favorite dip, and pays for each move. A slip isn't worth two octave moves, but a note is.
 // A cut can be as brief as a slip, so those are put back afterwards.
+part proofs/track
+
 import ./cuts
 import ./frames { Frame }
 import ./pitch { Pitch, semitone }
@@ -137,6 +139,9 @@ fn can_replace(dip: Dip, deepest: Dip) -> Bool {
 }
 
 fn move_cost(from: Choice, to: Choice) -> Int {
+  claim never panics
+  claim 0 <= result <= slip_cost
+
   if from.dip is none and to.dip is none { return 0 }
   (some(before), some(after)) = (from.dip, to.dip) else return gap_cost
   interval = (after.pitch - before.pitch).abs()
@@ -157,16 +162,40 @@ fn is_same_sound(dip: Dip, neighbor: Dip, favorite: Dip) -> Bool {
 
 fn is_near(a: Int, b: Int) -> Bool { (a - b).abs() <= slip_tolerance }
 
+// The path has the position of one choice in each frame.
+spec fn is_path(trellis: [List<Choice>], path: [Int]) -> Bool {
+  path.size == trellis.size and every at, position in path { 0 <= position < trellis[at].size }
+}
+
+// What the path pays in its first `count` frames.
+spec fn cost_up_to(trellis: [List<Choice>], path: [Int], count: Int) -> Int {
+  if count <= 0 or count > path.size or not is_path(trellis, path) { return 0 }
+  choice = trellis[count - 1][path[count - 1]]
+  moving = if count == 1 { 0 } else { move_cost(trellis[count - 2][path[count - 2]], choice) }
+  cost_up_to(trellis, path, count - 1) + moving + choice.cost()
+}
+
 // The cheapest way to reach a choice: its total cost, and the choice before it.
 data Arrival { total: Int, from: Int }
 
 // Returns the position of the choice to make in each frame.
 fn cheapest_path(trellis: [List<Choice>]) -> List<Int> {
+  proved require every options in trellis { not options.is_empty() }
+
+  claim is_path(trellis, result)
+  claim every other: List<Int> {
+    if is_path(trellis, other) {
+      cost_up_to(trellis, result, trellis.size) <= cost_up_to(trellis, other, trellis.size)
+    }
+  }
+
   first = trellis.first() else return []
   var arrivals: List<List<Arrival>> = [
     first.map(choice => Arrival { total: choice.cost(), from: 0 }),
   ]
   for at in 1..trellis.size {
+    invariant arrivals.size == at and are_best(trellis, arrivals)
+
     next = trellis[at].map(choice => best_arrival(trellis[at - 1], arrivals[at - 1], choice))
     arrivals.push(next)
   }
@@ -174,17 +203,43 @@ fn cheapest_path(trellis: [List<Choice>]) -> List<Int> {
   var path = List.filled(trellis.size, 0)
   var position = arrivals[trellis.size - 1].find_min_by(arrival => arrival.total)
     else panic("every frame has a choice")
+  spec best = position
   for at in reverse 0..trellis.size {
+    invariant position == if at == trellis.size { best } else { arrivals[at][path[at]].from }
+    invariant if at < trellis.size { path[trellis.size - 1] == best }
+    invariant every done in at + 1..trellis.size {
+      path[done - 1] == arrivals[done][path[done]].from
+    }
+
     path[at] = position
     position = arrivals[at][position].from
+  }
+
+  proof traced_path_costs_its_total(trellis, arrivals, path, trellis.size)
+  prove every other: List<Int> {
+    if is_path(trellis, other) {
+      cost_up_to(trellis, path, trellis.size) <= cost_up_to(trellis, other, trellis.size)
+    }
+  } by {
+    no_path_beats_its_arrival(trellis, arrivals, other, trellis.size)
   }
 
   path
 }
 
 fn best_arrival(previous: [Choice], reached: [Arrival], choice: Choice) -> Arrival {
+  proved require not previous.is_empty() and reached.size == previous.size
+
+  claim is_best(result, previous, reached, choice)
+
   var best = Arrival { total: Int.max_value(), from: 0 }
   for from, earlier in previous {
+    invariant if from == 0 {
+      best.from == 0 and best.total == Int.max_value()
+    } else {
+      best.total == total_via(best.from, previous, reached, choice)
+    }
+
     total = reached[from].total + move_cost(earlier, choice) + choice.cost()
     if total < best.total { best = Arrival { total, from } }
   }
