@@ -4,7 +4,7 @@
 // repeat at half. So no frame can settle its own octave. The path pays in each frame where it isn't
 // on the favorite dip, and pays for each move. A slip isn't worth two octave moves, but a note is.
 // A cut can be as brief as a slip, so those are put back afterwards.
-part proofs/track
+part proofs/track, proofs/leaps
 
 import ./cuts
 import ./frames { Frame }
@@ -50,12 +50,42 @@ fn Choice.cost(self) -> Int {
   if @dip is none { skip_cost } else if @dip == @favorite { 0 } else { other_dip_cost }
 }
 
+// A frame's pitch is plain if its favorite dip is clear, and is also its own pitch.
+pub spec fn plain_pitch(frame: Frame) -> Pitch? {
+  if frame.dips.is_empty() { return none }
+  favorite = favorite_of(frame.dips)
+  if favorite.aperiodicity <= 200 and own_pitch(frame) == favorite.pitch {
+    favorite.pitch
+  } else {
+    none
+  }
+}
+
+// The frames all have plain pitches, each under 10 cents from the one before.
+pub spec fn hold_plainly(frames: [Frame], start: Int, end: Int) -> Bool {
+  0 <= start and end <= frames.size and every at in start + 1..end {
+    plain_pitch(frames[at - 1]) is some(before)
+      and plain_pitch(frames[at]) is some(after)
+      and (after - before).abs() < 10
+  }
+}
+
+// The frame is in 60 ms of such frames, and not in the first or the last 25 ms of those.
+pub spec fn is_amid_plain(frames: [Frame], at: Int) -> Bool {
+  hold_plainly(frames, at - 5, at + 7) or hold_plainly(frames, at - 6, at + 6)
+}
+
 pub fn follow(frames: [Frame]) -> List<Pitch?> {
   claim result.size == frames.size
 
   // A frame only gets a pitch at which that very frame repeats clearly.
   claim every at, chosen in result {
     if chosen is some(found) { frames[at].repeats_clearly_at(found) }
+  }
+
+  // A real leap is followed: a pitch that's plain for 60 ms is kept, whatever is on either side.
+  claim every at, found in result {
+    if is_amid_plain(frames, at) { found == plain_pitch(frames[at]) }
   }
 
   // Each frame of a cut has its own pitch, whatever the path made of it. The rest are on the path.
@@ -79,11 +109,30 @@ fn path_pitches(frames: [Frame]) -> List<Pitch?> {
     if chosen is some(found) { frames[at].repeats_clearly_at(found) }
   }
 
+  claim every at, found in result {
+    if is_amid_plain(frames, at) { found == plain_pitch(frames[at]) }
+  }
+
   // The path steps straight over the other frames, so it remembers its octave across a gap.
   repeating = List.filled_by(frames.size, at => at).filter(at => frames[at].has_clear_dip())
-  path = cheapest_path(repeating.map(at => choices(frames[at])))
+  proof repeating_frames_are_in_order(frames, frames.size, repeating)
+  trellis = repeating.map(at => choices(frames[at]))
+  path = cheapest_path(trellis)
   var pitches: List<Pitch?> = List.filled(frames.size, none)
-  for step, at in repeating { pitches[at] = clear_pitch(frames[at], path[step]) }
+  for step, at in repeating {
+    invariant every done in 0..step {
+      pitches[repeating[done]] == clear_pitch(frames[repeating[done]], path[done])
+    }
+
+    pitches[at] = clear_pitch(frames[at], path[step])
+  }
+
+  prove every at in 0..frames.size {
+    if is_amid_plain(frames, at) { pitches[at] == plain_pitch(frames[at]) }
+  } by {
+    plain_frame_is_on_the_path(frames, repeating, trellis, path, at)
+  }
+
   pitches
 }
 
@@ -113,6 +162,10 @@ fn clear_pitch(frame: Frame, choice: Int) -> Pitch? {
 
 // There's a choice for each dip, in order, and then one for having no pitch.
 fn choices(frame: Frame) -> List<Choice> {
+  require not frame.dips.is_empty()
+
+  claim are_choices_in(frame, result)
+
   favorite = favorite_of(frame.dips)
   var all = frame.dips.map(dip => Choice { dip, favorite })
   all.push(Choice { dip: none, favorite })
@@ -167,6 +220,14 @@ spec fn is_path(trellis: [List<Choice>], path: [Int]) -> Bool {
   path.size == trellis.size and every at, position in path { 0 <= position < trellis[at].size }
 }
 
+spec fn is_cheapest(trellis: [List<Choice>], path: [Int]) -> Bool {
+  is_path(trellis, path) and every other: List<Int> {
+    if is_path(trellis, other) {
+      cost_up_to(trellis, path, trellis.size) <= cost_up_to(trellis, other, trellis.size)
+    }
+  }
+}
+
 // What the path pays in its first `count` frames.
 spec fn cost_up_to(trellis: [List<Choice>], path: [Int], count: Int) -> Int {
   if count <= 0 or count > path.size or not is_path(trellis, path) { return 0 }
@@ -182,12 +243,7 @@ data Arrival { total: Int, from: Int }
 fn cheapest_path(trellis: [List<Choice>]) -> List<Int> {
   proved require every options in trellis { not options.is_empty() }
 
-  claim is_path(trellis, result)
-  claim every other: List<Int> {
-    if is_path(trellis, other) {
-      cost_up_to(trellis, result, trellis.size) <= cost_up_to(trellis, other, trellis.size)
-    }
-  }
+  claim is_cheapest(trellis, result)
 
   first = trellis.first() else return []
   var arrivals: List<List<Arrival>> = [
