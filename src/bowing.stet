@@ -10,12 +10,20 @@ import ./spans
 const reach_frames = 5
 const power_ratio = 4.0
 
+// The frame is 6 dB quieter than those that are 25 ms before and after it.
+pub spec fn is_lull(frames: [Frame], at: Int) -> Bool {
+  5 <= at < frames.size - 5
+    and min(frames[at - 5].power, frames[at + 5].power) >= 4.0 * frames[at].power
+}
+
 // Takes the pitch from the quietest frame of each change, which parts the notes on either side.
 pub fn part_repeated_notes(pitches: [Pitch?], frames: [Frame]) -> List<Pitch?> {
   require pitches.size == frames.size
 
   claim result.size == pitches.size
-  claim every at, found in result { found is none or found == pitches[at] }
+  claim every at, found in result {
+    found == pitches[at] or (found is none and is_lull(frames, at))
+  }
 
   List.filled_by(pitches.size, at => if is_change(pitches, frames, at) {
     none

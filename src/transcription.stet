@@ -31,6 +31,11 @@ spec fn Transcription.has_note_in(self, start: Int, end: Int) -> Bool {
   }
 }
 
+spec fn is_plain_note(frames: [Frame], start: Int) -> Bool {
+  track.hold_plainly(frames, start, start + 15)
+    and every at in start + 5..start + 10 { not bowing.is_lull(frames, at) }
+}
+
 spec fn are_in_tune(events: [Event], fiddle: Int) -> Bool {
   every event in events {
     if event.note is some(note) { (note.tuning.measured - fiddle) % 100 == 0 }
@@ -97,6 +102,11 @@ pub fn transcribe(frames: [Frame], settings: Settings) -> Transcription {
     }
   }
 
+  // Whatever else is played, 75 ms of a plain pitch with no lull in its middle gives a note.
+  claim every start in 0..frames.size {
+    if is_plain_note(frames, start) { result.has_note_in(start + 5, start + 10) }
+  }
+
   // A reference that's given is the one that's used. Otherwise any note gives one near 440 Hz.
   claim if settings.reference is not none {
     result.reference == settings.reference
@@ -151,7 +161,30 @@ fn note_pitches(frames: [Frame]) -> List<Pitch?> {
     if chosen is some(found) { frames[at].repeats_clearly_at(found) }
   }
 
-  roughness.drop_patches(bowing.part_repeated_notes(track.follow(frames), frames), frames)
+  claim every start in 0..frames.size {
+    if is_plain_note(frames, start) { spans.is_steady(result, start + 5, start + 10) }
+  }
+
+  tracked = track.follow(frames)
+  pitches = roughness.drop_patches(bowing.part_repeated_notes(tracked, frames), frames)
+  prove every start in 0..frames.size {
+    if is_plain_note(frames, start) { spans.is_steady(pitches, start + 5, start + 10) }
+  } by {
+    prove every at in start + 5..start + 10 { track.is_amid_plain(frames, at) }
+
+    small_moves_are_steady(pitches, start + 5)
+  }
+
+  pitches
+}
+
+proof fn small_moves_are_steady(pitches: [Pitch?], start: Int) {
+  require 0 <= start <= pitches.size - 5, every at in start..start + 5 { pitches[at] is not none }
+  require every at in start + 1..start + 5 {
+    ((pitches[at] else 0) - (pitches[at - 1] else 0)).abs() < 10
+  }
+
+  claim spans.is_steady(pitches, start, start + 5)
 }
 
 // Events that follow each other from frame 0 cover each frame up to their end once.
