@@ -37,13 +37,22 @@ fn read_recording(options: Options) -> Recording {
 fn report_on(recording: Recording, options: Options) -> Text {
   analyzed = frames.analyze(recording)
   if options.frames { return report.frame_list(track.follow(analyzed)) }
+  report.full(transcription.transcribe(analyzed, settings_from(options)))
+}
+
+fn settings_from(options: Options) -> Settings {
+  claim result.ornament_ms == options.ornament_ms
+  claim if options.reference is some(hertz) {
+    result.reference is some(given) and pitch.of_hertz(hertz) == 6900 + given
+  } else {
+    result.reference is none
+  }
 
   reference = options.reference.map(hertz => {
     tuning.reference_of(pitch.of_hertz(hertz) else panic("it's within an octave of 440 Hz"))
   })
 
-  settings = Settings { reference, ornament_ms: options.ornament_ms }
-  report.full(transcription.transcribe(analyzed, settings))
+  Settings { reference, ornament_ms: options.ornament_ms }
 }
 
 fn report_error(exit_code: u8, message: Str) -> u8 {
@@ -51,6 +60,11 @@ fn report_error(exit_code: u8, message: Str) -> u8 {
 }
 
 fn main() -> u8 {
+  // What's printed is the whole report, and nothing else.
+  claim if result == 0 and report_on called {
+    any report_on(_, _) returned whole { io.printed() == whole.bytes }
+  }
+
   options = cli.read<Options>("fiddle") catch e { return cli.report(e) }
   recording = read_recording(options) catch e {
     return match e {

@@ -23,7 +23,7 @@ pub data Settings {
   ornament_ms: Int,       // A note that's shorter than this is an ornament.
 }
 
-spec fn Event.covers(self, frame: Int) -> Bool { @start <= frame < @end }
+pub spec fn Event.covers(self, frame: Int) -> Bool { @start <= frame < @end }
 
 spec fn Transcription.has_note_in(self, start: Int, end: Int) -> Bool {
   any event in @events {

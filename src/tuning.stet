@@ -34,7 +34,29 @@ pub fn Tuning.new(measured: Pitch, reference: Reference) -> Tuning {
 // A sharp.
 const letters: List<Text> = ["C", "C#", "D", "Eb", "E", "F", "F#", "G", "G#", "A", "Bb", "B"]
 
-pub fn Tuning.name(self) -> Text { "{letters[@note.floor_mod(12)]}{@note.floor_div(12) - 1}" }
+// The MIDI number that a musician would read in a name such as F#5.
+pub spec fn note_named(name: [u8]) -> Int? {
+  above_c = match try name.first() {
+    'C' => 0
+    'D' => 2
+    'E' => 4
+    'F' => 5
+    'G' => 7
+    'A' => 9
+    'B' => 11
+    else => return none
+  }
+
+  shift = if name.get(1) == '#' { 1 } else if name.get(1) == 'b' { -1 } else { 0 }
+  octave = try parsed_int(name[1 + shift.abs()..])
+  12 * (octave + 1) + above_c + shift
+}
+
+pub fn Tuning.name(self) -> Text {
+  claim note_named(result) == @note
+
+  "{letters[@note.floor_mod(12)]}{@note.floor_div(12) - 1}"
+}
 
 // G3, D4, A4 and E5. The player's fingers don't place these, so they're the best witnesses.
 const open_strings = [55, 62, 69, 76]
