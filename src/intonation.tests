@@ -33,3 +33,19 @@ test "ten cents is noticeably sharp or flat" {
 test "every main note is counted once" (notes: List<(Pitch, Role)>) {
   expect placed(notes).sum(placement => placement.count) == notes.count(note => note.1 is :main)
 }
+
+type NearA = Int where 6750 <= it < 7050
+
+test "each name's figures are those of its own main notes" (notes: List<(NearA, Role)>) {
+  var expected = List<Text>()
+  for (name, center) in [("G#4", 6800), ("A4", 6900), ("Bb4", 7000)] {
+    all = notes.filter(note => note.1 is :main).map(note => note.0 - center)
+    own = all.filter(cents => -50 <= cents < 50)
+    (some(low), some(high)) = (own.min(), own.max()) else continue
+    median = own.filter(cents => 2 * own.count(other => other < cents) <= own.size).max()
+      else panic("the lowest is among them")
+    expected.push("{own.size} {name} {median} ({low} to {high})")
+  }
+
+  expect summary(notes.map(((measured, role)) => (Pitch(measured), role))) == expected
+}

@@ -1,6 +1,8 @@
 // These tests run the real main on a simulated machine.
 import server/scenarios { CommandResult, run_command, start_command }
+import ./listings { Listing }
 import ./sounds { Player }
+import ./tunes { Tune }
 
 fn with_tool(scene: fn()) {
   scenarios.run(main, autostart: false, files: [("silence", "# take 1\n[0, 0.0,\n-0e1]\n")], scene)
@@ -91,5 +93,50 @@ test "--frames shows a cut's own pitch, an octave above the note before it" with
   for (note, ms) in [(62.0, 130), (74.0, 30), (71.0, 200)] { player.play(note, ms) }
   with_tool(() => {
     expect run_command("-r 8000 --frames", input: player.text()).stdout.contains("0.145\t587.3\n")
+  })
+}
+
+// Runs the tool, and expects a listing that covers the recording to the end of its last frame.
+fn listing_of(recording: Recording, options: Str) -> Listing {
+  result = run_command(
+    "-r {recording.rate} {options}",
+    input: recording.samples.map(sample => "{sample}\n").join(""),
+  )
+  expect result.exit_code == 0 and result.stderr == ""
+
+  listing = listings.read(result.stdout)
+  listing.expect_sound(5 * (200 * recording.samples.size).ceil_div(recording.rate))
+  listing
+}
+
+type Semitones = Int where -11 <= it <= 11
+
+test "any tune is printed whole, against the reference that's given" (
+  tune: Tune,
+  transposed: Semitones,
+) with scenarios {
+  with_tool(() => {
+    reference = 100 * transposed + tune.fiddle_cents
+    hertz = sounds.hertz_of(69.0 + F64(reference) / 100.0)
+    listing =
+      listing_of(Tune { ..tune, recorder: :telephone }.played().recording(), "--reference {hertz}")
+    expect listing.reference_cents == reference
+    expect listing.rows.filter_map(row => row.note?.number)
+      == tune.strokes().map(stroke => stroke.note - transposed)
+  })
+}
+
+type Repeats = Int where 1 <= it <= 40
+
+test "any samples give a listing that covers them" (
+  rate: Rate,
+  drawn: List<(List<i16>, Repeats)>,
+  last: i16,
+) with scenarios {
+  var samples =
+    drawn.flat_map(((cycle, repeats)) => List.filled(repeats, cycle).flat_map(again => copy again))
+  samples.push(last)
+  with_tool(() => {
+    _ = listing_of(Recording { samples: samples.map(sample => F32(sample)), rate }, "")
   })
 }

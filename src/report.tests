@@ -1,3 +1,4 @@
+import ./listings
 import ./transcription { Note, Role }
 import ./tuning { Tuning }
 
@@ -31,3 +32,44 @@ test "each note is listed with its name, its cents and its frequency" {
 }
 
 expect frame_list([none, 6900, 6908]) == "seconds\thertz\n0.000\t-\n0.005\t440.0\n0.010\t442.0\n"
+
+type Length = Int where 1 <= it <= 1_000_000
+
+test "any transcription can be read back from its report" (
+  reference: Reference,
+  drawn: List<(Length, (Pitch, Role)?)>,
+) {
+  var events = List<Event>(), end = 0
+  for (length, played) in drawn {
+    note = played.map(((measured, role)) => Note { tuning: Tuning(measured, reference), role })
+    events.push(Event { start: end, end: end + length, note })
+    end += length
+  }
+
+  listing = listings.read(full(Transcription { reference, events }))
+  listing.expect_sound(5 * end)
+  expect listing.reference_cents == reference and listing.rows.size == events.size
+  for at, row in listing.rows {
+    expect row.end_ms == 5 * events[at].end
+    expect row.kind == (events[at].note?.role.name else "unpitched")
+    expect row.note.map(note => reference + 100 * note.number + note.cents)
+      == events[at].note?.tuning.measured
+  }
+}
+
+test "the frame list has a line for each frame, with its time and its pitch" (
+  pitches: List<Pitch?>,
+) {
+  text = frame_list(pitches)
+  lines = text.lines()
+  expect lines.size == pitches.size + 1
+  for at, found in pitches {
+    (time, some(shown)) = lines[at + 1].cut('\t') else panic("there are two columns")
+    expect listings.read_ms(time) == 5 * at
+    if found is some(measured) {
+      expect shown.to_float() is some(hertz) and listings.is_at(hertz, measured)
+    } else {
+      expect shown == "-"
+    }
+  }
+}
