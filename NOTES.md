@@ -17,6 +17,8 @@
   note's middle, or 25 ms at either end, while the wave goes on repeating at the note's own pitch.
   A change so sudden or so strong that it stops repeating there, or bends the pitch by most of a
   semitone, can still be listed as an ornament in another octave, as a real leap would be.
+- **Is a note's echo in a rest an ornament?** If it's brief and within 40 dB of the playing, it's
+  listed as one. Dropping it could drop a soft cut too, against rule 7.
 
 ## Rules that must always hold
 1. Notes never overlap, and notes and unpitched stretches together cover every frame exactly once.
@@ -41,7 +43,6 @@
 - A dip of 6 dB in a steady pitch is a change of bow, and parts two notes by one unpitched frame.
 - Pitches that are less than 60 cents apart run together as one note, whose pitch is their median.
   If they're slurred, the blur between them can join pitches that are up to 80 cents apart.
-- A note's echo in a rest can be listed as an ornament, if it's within 40 dB of the playing.
 - A jump of an octave, a twelfth or two octaves and back is taken for roughness within those limits,
   even if it was played on purpose.
 - A cut's fall is taken to the nearest semitone, so it's from 60 to 549 cents.

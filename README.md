@@ -66,21 +66,54 @@ taken for roughness, and stays part of its note. Sound can't always tell the two
 that jumps an octave at its very end, just before such a step down, can be listed with a cut.
 
 It follows one note at a time, so a double stop may come out unpitched, or as one lower note. In a
-room with much echo, quick ornaments can be lost or land in the wrong octave.
+room with much echo, quick ornaments can be lost or land in the wrong octave. One that's under 30 ms
+can be lost anywhere.
 
 ## What's proved
 
-For the notes that are worked out from any frames:
+The proofs begin at the measured frames, whatever those are, and end at the cells of the notes
+table. They cover the runs that finish, and don't rule out a crash.
+
+Frames and notes:
 - Notes never overlap, and notes and unpitched stretches together cover every frame exactly once.
 - A frame that wasn't measured to repeat clearly has no pitch, and is in no note.
-- Each note keeps a pitch that was measured in it, beside its nearest note. That note, the cents and
-  the reference add up to exactly that pitch.
-- The ornaments are exactly the notes that are shorter than the limit.
+- The search finds the cheapest path, by the program's own costs.
+- A pitch that's plain for 60 ms is followed, in all but its first and last 25 ms, whatever is on
+  either side. Plain means that it's both the highest clear pitch and the search's favorite in each
+  frame, and moves under 10 cents a frame. After 75 ms there's a note there, unless the sound dips
+  by 6 dB as it does at a change of bow.
+- The frames that are taken from the path and given their own pitch are exactly those of a cut: 10
+  to 65 ms, leading straight into the path's next note, 60 to 549 cents below.
+- A tracked frame loses its pitch before notes are made only at such a dip, or if the path held it
+  off its own pitch. Of what's left, a pitch that's steady for 25 ms always gives a note. One of
+  15 ms or more with no pitch on either side is exactly one note.
+- The ornaments are exactly the notes that are shorter than the limit. A steady note is no slide.
+
+Tuning:
+- Each note keeps the median of its frames' pitches, beside its nearest note. That note, the cents
+  and the reference add up to exactly that pitch.
+- A reference that's given is the one that's used. Any other is within a quarter tone of 440 Hz.
+- If none is given, and the notes are all whole semitones apart, each is shown as 0 cents, however
+  the fiddle is tuned.
+
+Printing:
+- The notes table has a row for each note or stretch, in order. Its times, kind, name and cents read
+  back as exactly those, so the rows cover every frame once too.
+- A run that exits with 0 has printed its whole report.
 
 ## What's only tested
 
-Measuring how well a frame repeats, and at what pitch; that the notes and ornaments which were
-played are found, and in the right octave; that a cut's name doesn't depend on the note before it;
-finding the reference; and reading the samples, spelling the names and printing the tables. The
-best-path search is compared with trying every path. All the test recordings are synthetic: it
-hasn't been tried on a real fiddle.
+- **Measuring a frame.** Its dips are compared with a plain YIN's, on drawn sound.
+- **Which dip is a frame's favorite,** so that a real note has a plain pitch, in the right octave.
+- **That roughness stays in its note's octave,** on drawn frames, and from sound on every note from
+  G3 to E6. NOTES.md has the cases where it doesn't.
+- **That a cut's name doesn't depend on the note before it,** since the path's next note might.
+- **That what was played is what's listed,** with the fiddle's tuning told apart from the player's.
+  Drawn tunes, with ornaments of 30 ms or more, in five tones and at six sample rates, have to come
+  out exactly through hiss and a faint echo. With an echo that's 10 dB down, nine in ten have to.
+  What the echo leaves in a rest isn't checked.
+- **Where notes are parted:** at steps, changes of bow, rough patches and slides.
+- **Reading the samples and the options, and the rest of the printing:** the columns, the hertz, the
+  reference's line, the last table and `--frames`. Drawn reports are read back from their text.
+
+All the test recordings are synthetic: it hasn't been tried on a real fiddle.
