@@ -109,9 +109,9 @@ Printing:
   G3 to E6. NOTES.md has the cases where it doesn't.
 - **That a cut's name doesn't depend on the note before it,** since the path's next note might.
 - **That what was played is what's listed,** with the fiddle's tuning told apart from the player's.
-  Drawn tunes, with ornaments of 30 ms or more, in five tones and at six sample rates, have to come
-  out exactly through hiss and a faint echo. With an echo that's 10 dB down, nine in ten have to.
-  What the echo leaves in a rest isn't checked.
+  Drawn tunes, in five tones and at six sample rates, have to come out exactly through hiss and a
+  faint echo. With an echo that's 10 dB down, nine in ten have to. Their ornaments last 30 ms or
+  more, their slurred steps are 80 cents or more, and what echoes in a rest isn't checked.
 - **Where notes are parted:** at steps, changes of bow, rough patches and slides.
 - **Reading the samples and the options, and the rest of the printing:** the columns, the hertz, the
   reference's line, the last table and `--frames`. Drawn reports are read back from their text.
