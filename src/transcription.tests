@@ -123,6 +123,16 @@ test "bowing tells repeated notes apart, and keeps a treble" {
   expect heard(player).outline() == "E5 E5 (E5) (E5) E5"
 }
 
+test "three strokes of one note are three notes, though the string rings on between them" {
+  var player = Player()
+  for _ in 0..3 {
+    player.play_shaped(200, sounds.bowed, at => (69.0, min(0.135 + at / 46.0, 1.0)))
+    player.play_shaped(80, sounds.bowed, at => (69.0, (-at / 40.0).exp()))
+  }
+
+  expect heard(player).outline() == "A4 A4 A4"
+}
+
 test "a long note with vibrato and a pulsing bow is one note" {
   var player = Player()
   player.play_shaped(700, sounds.bowed, at => {
