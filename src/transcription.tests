@@ -133,6 +133,45 @@ test "three strokes of one note are three notes, though the string rings on betw
   expect heard(player).outline() == "A4 A4 A4"
 }
 
+type StrokeCount = Int where 2 <= it <= 3
+type DipDecibels = Int where 14 <= it <= 35
+type RampMs = Int where 20 <= it <= 150
+type RingMs = Int where 10 <= it <= 150
+type VibratoCents = Int where 0 <= it <= 35
+
+// The sound fades between two strokes, rings on quietly, and swells again.
+data Dip { decibels: DipDecibels, fade_ms: RampMs, ring_ms: RingMs, swell_ms: RampMs }
+
+fn Dip.ms(self) -> Int { @fade_ms + @ring_ms + @swell_ms }
+
+// The volume, that many milliseconds after the dip begins. It's 1 before and after the dip.
+fn Dip.volume(self, at: F64) -> F64 {
+  depth = min(at / F64(@fade_ms), (F64(@ms()) - at) / F64(@swell_ms)).clamp(0.0, 1.0)
+  10.0.pow(-depth * F64(@decibels) / 20.0)
+}
+
+test "each stroke of a repeated note is a main note, however gently the sound dips between them" (
+  note: tunes.FiddleNote,
+  tone: Tone,
+  count: StrokeCount,
+  dip: Dip,
+  vibrato: VibratoCents,
+) {
+  (held_ms, period_ms) = (100, 100 + dip.ms())
+  var player = Player()
+  player.play_shaped(count * period_ms - dip.ms(), tone.harmonics(), at => {
+    swing = F64(vibrato) / 100.0 * (math.tau * at / 170.0).sin()
+    (F64(note) + swing, dip.volume(at.floor_mod(F64(period_ms)) - F64(held_ms)))
+  })
+
+  found = heard(player).events.filter(event => event.note is not none)
+  expect found.size == count
+  for stroke, event in found {
+    middle_ms = stroke * period_ms + held_ms / 2
+    expect event.note?.role == :main and 5 * event.start <= middle_ms < 5 * event.end
+  }
+}
+
 test "a long note with vibrato and a pulsing bow is one note" {
   var player = Player()
   player.play_shaped(700, sounds.bowed, at => {
