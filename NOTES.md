@@ -17,6 +17,9 @@
   note's middle, or 25 ms at either end, while the wave goes on repeating at the note's own pitch.
   A change so sudden or so strong that it stops repeating there, or bends the pitch by most of a
   semitone, can still be listed as an ornament in another octave, as a real leap would be.
+- **How deep a dip is a change of bow?** It's taken to be 6 dB within 25 ms on each side, or 12 dB
+  within half a second. Repeated notes with a gentler dip are listed as one, since a vibrato or a
+  pulsing bow can do as much to a long note.
 - **Is a note's echo in a rest an ornament?** If it's brief and within 40 dB of the playing, it's
   listed as one. Dropping it could drop a soft cut too, against rule 7.
 
@@ -40,7 +43,7 @@
   shows its pitch.
 - An unpitched frame always ends a note, so a scratch in the middle of one makes two.
   So does roughness that comes and goes at once, whose frames are then listed as unpitched.
-- A dip of 6 dB in a steady pitch is a change of bow, and parts two notes by one unpitched frame.
+- A change of bow parts two notes of one pitch by one unpitched frame, where the sound is quietest.
 - Pitches that are less than 60 cents apart run together as one note, whose pitch is their median.
   If they're slurred, the blur between them can join pitches that are up to 80 cents apart.
 - A jump of an octave, a twelfth or two octaves and back is taken for roughness within those limits,

@@ -81,7 +81,7 @@ Frames and notes:
 - A pitch that's plain for 60 ms is followed, in all but its first and last 25 ms, whatever is on
   either side. Plain means that it's both the highest clear pitch and the search's favorite in each
   frame, and moves under 10 cents a frame. After 75 ms there's a note there, unless the sound dips
-  by 6 dB as it does at a change of bow.
+  as it does at a change of bow: quickly by 6 dB, or slowly by 12.
 - The frames that are taken from the path and given their own pitch are exactly those of a cut: 10
   to 65 ms, leading straight into the path's next note, 60 to 549 cents below.
 - A tracked frame loses its pitch before notes are made only at such a dip, or if the path held it

@@ -2,18 +2,33 @@
 //
 // A smooth change of bow doesn't disturb the pitch, so only a dip in loudness shows that there are
 // two quavers and not one crotchet.
+import ./cuts { max_blur_frames }
 import ./frames { Frame }
 import ./pitch { Pitch }
-import ./spans
+import ./spans { Span }
 
-// At a change of bow, the sound is at least 6 dB louder 25 ms earlier and 25 ms later.
-const reach_frames = 5
-const power_ratio = 4.0
+// At a quick change of bow, the sound is at least 6 dB louder 25 ms earlier and 25 ms later.
+const quick_frames = 5
+const quick_ratio = 4.0
 
-// The frame is 6 dB quieter than those that are 25 ms before and after it.
+// A gentler one has half a second on each side. It has to be 12 dB deep, since a vibrato or a
+// pulsing bow can slowly take 6 dB from one long note.
+const slow_frames = 100
+const slow_ratio = 16.0
+
+// The frame is 6 dB quieter than those that are 25 ms before and after it, or it's the quietest
+// between two that are 12 dB louder and within half a second of it.
 pub spec fn is_lull(frames: [Frame], at: Int) -> Bool {
-  5 <= at < frames.size - 5
-    and min(frames[at - 5].power, frames[at + 5].power) >= 4.0 * frames[at].power
+  if not (5 <= at < frames.size - 5) { return false }
+  power = frames[at].power
+  min(frames[at - 5].power, frames[at + 5].power) >= 4.0 * power
+    or any before in max(at - 100, 0)..at {
+      any after in at + 1..min(at + 101, frames.size) {
+        frames[before].power >= 16.0 * power
+          and frames[after].power >= 16.0 * power
+          and every between in before..after { frames[between].power >= power }
+      }
+    }
 }
 
 // Takes the pitch from the quietest frame of each change, which parts the notes on either side.
@@ -25,24 +40,37 @@ pub fn part_repeated_notes(pitches: [Pitch?], frames: [Frame]) -> List<Pitch?> {
     found == pitches[at] or (found is none and is_lull(frames, at))
   }
 
-  List.filled_by(pitches.size, at => if is_change(pitches, frames, at) {
-    none
-  } else {
-    pitches[at]
-  })
+  // The dip has to be inside one note. A tap is also quieter than the notes around it, and has no
+  // frame to spare.
+  var parted = copy pitches
+  for note in spans.divide(pitches).filter(span => span.pitch is not none) {
+    for at in note.start + quick_frames..note.end - quick_frames {
+      if is_quick_change(frames, at) or is_slow_change(frames, note, at) { parted[at] = none }
+    }
+  }
+
+  parted
 }
 
-fn is_change(pitches: [Pitch?], frames: [Frame], at: Int) -> Bool {
-  (first, last) = (at - reach_frames, at + reach_frames)
-  if first < 0 or last >= frames.size { return false }
+fn is_quick_change(frames: [Frame], at: Int) -> Bool {
+  (first, last) = (at - quick_frames, at + quick_frames)
+  min(frames[first].power, frames[last].power) >= quick_ratio * frames[at].power
+    and is_quietest(frames, at, first, last)
+}
 
-  // A tap is also quieter than the notes around it, and has no frame to spare.
-  here = pitches[at] else return false
-  is_one_note = pitches[first..last + 1].all(found => {
-    found is some(near) and (near - here).abs() < spans.min_step_cents
-  })
+fn is_slow_change(frames: [Frame], note: Span, at: Int) -> Bool {
+  // The frames at a note's ends may have the loudness of the notes beside it.
+  start = max(at - slow_frames, note.start + max_blur_frames)
+  end = min(at + slow_frames + 1, note.end - max_blur_frames)
+  loud = slow_ratio * frames[at].power
+  before = frames[start..at].find_last_where(frame => frame.power >= loud) else return false
+  after = frames[at + 1..end].find_where(frame => frame.power >= loud) else return false
+  is_quietest(frames, at, start + before, at + 1 + after)
+}
 
-  is_one_note
-    and frames[first..last + 1].find_min_by(frame => frame.power) == reach_frames
-    and min(frames[first].power, frames[last].power) >= power_ratio * frames[at].power
+// Of frames that are equally quiet, only the first counts.
+fn is_quietest(frames: [Frame], at: Int, first: Int, last: Int) -> Bool {
+  power = frames[at].power
+  frames[first..at].all(frame => frame.power > power)
+    and frames[at..last + 1].all(frame => frame.power >= power)
 }

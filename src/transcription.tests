@@ -182,6 +182,12 @@ test "a long note with vibrato and a pulsing bow is one note" {
   expect heard(player).outline() == "B4"
 }
 
+test "a note that swells from a whisper isn't parted because a loud one came before it" {
+  var player = played([(each(67.0, 70.0, 74.0), 150)])
+  player.play_shaped(500, sounds.bowed, at => (71.0, (0.1 + (at - 100.0) / 200.0).clamp(0.1, 1.0)))
+  expect heard(player).notes().count(note => note.tuning.name() == "B4") == 1
+}
+
 test "a quiet tap is kept whole" {
   var player = Player()
   player.play(71.0, 100)
