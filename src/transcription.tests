@@ -172,6 +172,24 @@ test "each stroke of a repeated note is a main note, however gently the sound di
   }
 }
 
+test "the ringing between two strokes isn't a third, though a sudden fade parts it from them" {
+  dip = Dip { decibels: 22, fade_ms: 20, ring_ms: each(10, 100), swell_ms: 20 }
+  var player = Player()
+  player.play_shaped(200 + dip.ms(), Tone.nasal.harmonics(), at => (55.0, dip.volume(at - 100.0)))
+  expect heard(player).outline() == "G3 G3"
+}
+
+test "a note's faint echo in a rest isn't a note" {
+  var player = Player()
+  for note in [71.0, 74.0] {
+    player.play(note, 200)
+    player.rest(200)
+  }
+
+  player.add_echo(0.05, 1)
+  expect heard(player).outline() == "B4 D5"
+}
+
 test "a long note with vibrato and a pulsing bow is one note" {
   var player = Player()
   player.play_shaped(700, sounds.bowed, at => {
