@@ -448,17 +448,6 @@ test "any tune is written down as it was played, through hiss" (tune: Tune, hiss
   }
 }
 
-// In a rest the echo is all that sounds, so it may be listed. This leaves that out.
-fn heard_while_playing(player: Player, tune: Tune) -> Transcription {
-  var result = heard(player)
-  strokes = tune.strokes()
-  result.events.retain(event => {
-    strokes.any(stroke => stroke.start_ms <= 5 * (event.start + event.end) / 2 < stroke.end_ms)
-  })
-
-  result
-}
-
 test "any tune is written down as it was played, through a faint echo" (
   tune: Tune,
   hiss: Hiss,
@@ -468,7 +457,18 @@ test "any tune is written down as it was played, through a faint echo" (
   var player = tune.played()
   player.add_echo(F64(echo) / 1000.0, seed)
   player.add_hiss(F64(hiss) / 1000.0, seed)
-  expect_tune(heard_while_playing(player, tune), tune)
+  expect_tune(heard(player), tune)
+}
+
+// In a rest a strong echo is all that sounds, so it may be listed. This leaves that out.
+fn heard_while_playing(player: Player, tune: Tune) -> Transcription {
+  var result = heard(player)
+  strokes = tune.strokes()
+  result.events.retain(event => {
+    strokes.any(stroke => stroke.start_ms <= 5 * (event.start + event.end) / 2 < stroke.end_ms)
+  })
+
+  result
 }
 
 test "most tunes are written down as they were played, through an echo that's 10 dB down" {
