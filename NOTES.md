@@ -20,8 +20,10 @@
 - **How deep a dip is a change of bow?** It's taken to be 6 dB within 25 ms on each side, or 12 dB
   within half a second. Repeated notes with a gentler dip are listed as one, since a vibrato or a
   pulsing bow can do as much to a long note.
-- **Is a note's echo in a rest an ornament?** If it's brief and within 40 dB of the playing, it's
-  listed as one. Dropping it could drop a soft cut too, against rule 7.
+- **What's only a note's ringing or echo?** It's taken to be a repeat of its pitch that's 15 dB
+  quieter and is over within a quarter of a second, or a sound of any pitch in that time that's
+  24 dB quieter and under 70 ms. Those are unpitched, even if they were played, unless they're cuts.
+  An echo that's louder or longer can still be listed as a note.
 
 ## Rules that must always hold
 1. Notes never overlap, and notes and unpitched stretches together cover every frame exactly once.

@@ -80,12 +80,12 @@ Frames and notes:
 - The search finds the cheapest path, by the program's own costs.
 - A pitch that's plain for 60 ms is followed, in all but its first and last 25 ms, whatever is on
   either side. Plain means that it's both the highest clear pitch and the search's favorite in each
-  frame, and moves under 10 cents a frame. After 75 ms there's a note there, unless the sound dips
-  as it does at a change of bow: quickly by 6 dB, or slowly by 12.
+  frame, and moves under 10 cents a frame. After 75 ms there's a note there, unless the sound is
+  hushed: it dips as at a change of bow, or is 15 dB quieter than in the half second before.
 - The frames that are taken from the path and given their own pitch are exactly those of a cut: 10
   to 65 ms, leading straight into the path's next note, 60 to 549 cents below.
-- A tracked frame loses its pitch before notes are made only at such a dip, or if the path held it
-  off its own pitch. Of what's left, a pitch that's steady for 25 ms always gives a note. One of
+- A tracked frame loses its pitch before notes are made only where it's hushed, or if the path held
+  it off its own pitch. Of what's left, a pitch that's steady for 25 ms always gives a note. One of
   15 ms or more with no pitch on either side is exactly one note.
 - The ornaments are exactly the notes that are shorter than the limit. A steady note is no slide.
 
@@ -111,8 +111,9 @@ Printing:
 - **That what was played is what's listed,** with the fiddle's tuning told apart from the player's.
   Drawn tunes, in five tones and at six sample rates, have to come out exactly through hiss and a
   faint echo. With an echo that's 10 dB down, nine in ten have to. Their ornaments last 30 ms or
-  more, their slurred steps are 80 cents or more, and what echoes in a rest isn't checked.
+  more, their slurred steps are 80 cents or more, and the louder echo's rests aren't checked.
 - **Where notes are parted:** at steps, changes of bow, rough patches and slides.
+- **That a note's ringing is left out,** and that soft playing isn't.
 - **Reading the samples and the options, and the rest of the printing:** the columns, the hertz, the
   reference's line, the last table and `--frames`. Drawn reports are read back from their text.
 

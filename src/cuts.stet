@@ -21,7 +21,7 @@ const fall_limit_cents = 5 * semitone + semitone / 2
 pub const max_blur_frames = 3
 
 // 15 dB. A short rest leaves no more frames unpitched than a blur does, but it's this much quieter.
-const rest_share = 0.03
+pub const rest_share = 0.03
 
 // Rule 7, in numbers of its own. The frame is in a pitch of 10 to 65 ms that leads straight into
 // the path's next note, one to five semitones below it. Nothing here looks at the note before.
@@ -87,7 +87,7 @@ pub fn restore(tracked: [Pitch?], own: [Pitch?], frames: [Frame]) -> List<Pitch?
   pitches
 }
 
-fn is_cut(span: Span, notes: [Span], frames: [Frame]) -> Bool {
+pub fn is_cut(span: Span, notes: [Span], frames: [Frame]) -> Bool {
   // A note that ends within a frame or two of the span is only what the path made of it.
   position = notes.partition_point(note => note.end < span.end + spans.min_note_frames)
   next = notes.get(position) else return false

@@ -2,6 +2,7 @@
 import ./bowing
 import ./frames { Frame, frame_ms }
 import ./pitch { Pitch }
+import ./ringing
 import ./roughness
 import ./spans { Span }
 import ./track
@@ -33,7 +34,11 @@ spec fn Transcription.has_note_in(self, start: Int, end: Int) -> Bool {
 
 spec fn is_plain_note(frames: [Frame], start: Int) -> Bool {
   track.hold_plainly(frames, start, start + 15)
-    and every at in start + 5..start + 10 { not bowing.is_lull(frames, at) }
+    and every at in start + 5..start + 10 { not is_hushed(frames, at) }
+}
+
+spec fn is_hushed(frames: [Frame], at: Int) -> Bool {
+  bowing.is_lull(frames, at) or ringing.is_faint(frames, at)
 }
 
 spec fn are_in_tune(events: [Event], fiddle: Int) -> Bool {
@@ -102,7 +107,7 @@ pub fn transcribe(frames: [Frame], settings: Settings) -> Transcription {
     }
   }
 
-  // Whatever else is played, 75 ms of a plain pitch with no lull in its middle gives a note.
+  // Whatever else is played, 75 ms of a plain pitch gives a note, unless its middle is hushed.
   claim every start in 0..frames.size {
     if is_plain_note(frames, start) { result.has_note_in(start + 5, start + 10) }
   }
@@ -154,7 +159,7 @@ pub fn transcribe(frames: [Frame], settings: Settings) -> Transcription {
   Transcription { reference, events }
 }
 
-// The pitches that the notes are made of: the tracked ones, less bow changes and rough patches.
+// The pitches that the notes are made of: those tracked, less bow changes, ringing and roughness.
 fn note_pitches(frames: [Frame]) -> List<Pitch?> {
   claim result.size == frames.size
   claim every at, chosen in result {
@@ -165,8 +170,8 @@ fn note_pitches(frames: [Frame]) -> List<Pitch?> {
     if is_plain_note(frames, start) { spans.is_steady(result, start + 5, start + 10) }
   }
 
-  tracked = track.follow(frames)
-  pitches = roughness.drop_patches(bowing.part_repeated_notes(tracked, frames), frames)
+  parted = bowing.part_repeated_notes(track.follow(frames), frames)
+  pitches = roughness.drop_patches(ringing.drop_faint_repeats(parted, frames), frames)
   prove every start in 0..frames.size {
     if is_plain_note(frames, start) { spans.is_steady(pitches, start + 5, start + 10) }
   } by {

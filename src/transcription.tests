@@ -173,10 +173,42 @@ test "each stroke of a repeated note is a main note, however gently the sound di
 }
 
 test "the ringing between two strokes isn't a third, though a sudden fade parts it from them" {
-  dip = Dip { decibels: 22, fade_ms: 20, ring_ms: each(10, 100), swell_ms: 20 }
+  note = each(55, 58)
+  (tone, vibrato, dip) = each(
+    (Tone.nasal, 0.0, Dip { decibels: 22, fade_ms: 20, ring_ms: 10, swell_ms: 20 }),
+    (Tone.nasal, 0.0, Dip { decibels: 22, fade_ms: 20, ring_ms: 100, swell_ms: 20 }),
+    (Tone.mellow, 0.24, Dip { decibels: 22, fade_ms: 20, ring_ms: 10, swell_ms: 20 }),
+    (Tone.mellow, 0.33, Dip { decibels: 34, fade_ms: 20, ring_ms: 10, swell_ms: 30 }),
+    (Tone.nasal, 0.06, Dip { decibels: 16, fade_ms: 96, ring_ms: 138, swell_ms: 22 }),
+    (Tone.reedy, 0.11, Dip { decibels: 31, fade_ms: 30, ring_ms: 20, swell_ms: 40 }),
+  )
   var player = Player()
-  player.play_shaped(200 + dip.ms(), Tone.nasal.harmonics(), at => (55.0, dip.volume(at - 100.0)))
-  expect heard(player).outline() == "G3 G3"
+  player.play_shaped(200 + dip.ms(), tone.harmonics(), at => {
+    (F64(note) + vibrato * (math.tau * at / 170.0).sin(), dip.volume(at - 100.0))
+  })
+
+  expect heard(player).outline() == "{name_of(note)} {name_of(note)}"
+}
+
+test "a faint echo isn't a note where it favors an octave, or is bent out of tune" {
+  (rate, tone, first, ms, second, echo, seed, expected) = each(
+    (16_000, Tone.thin, 71.37, 108, 69.37, 0.021, 2, "B4 A4"),
+    (22_050, Tone.mellow, 59.11, 158, 55.0, 0.024, 20, "B3 G3"),
+    (48_000, Tone.mellow, 59.88, 160, 55.03, 0.02, 36_614, "C4 G3"),
+  )
+  var player = Player(rate)
+  player.play_shaped(ms, tone.harmonics(), _ => (first, 1.0))
+  player.rest(100)
+  player.play_shaped(100, tone.harmonics(), _ => (second, 1.0))
+  player.add_echo(echo, seed)
+  expect heard(player).outline() == expected
+}
+
+test "ringing is measured against the stroke before it, and not the ringing before that" {
+  dip = Dip { decibels: 24, fade_ms: 20, ring_ms: 139, swell_ms: 21 }
+  var player = Player()
+  player.play_shaped(660, sounds.bowed, at => (57.0, dip.volume(at.floor_mod(280.0) - 100.0)))
+  expect heard(player).outline() == "A3 A3 A3"
 }
 
 test "a note's faint echo in a rest isn't a note" {
@@ -188,6 +220,22 @@ test "a note's faint echo in a rest isn't a note" {
 
   player.add_echo(0.05, 1)
   expect heard(player).outline() == "B4 D5"
+}
+
+test "soft playing isn't taken for the ringing of the note before it" {
+  (rest_ms, note, ms, volume, next, expected) = each(
+    (30, 74.0, 100, 0.3, 76.0, "D5 D5 E5"),    // It isn't faint enough,
+    (30, 74.0, 300, 0.05, 76.0, "D5 D5 E5"),   // lasts too long,
+    (200, 74.0, 100, 0.05, 76.0, "D5 D5 E5"),  // comes too late,
+    (30, 73.0, 100, 0.05, 76.0, "D5 C#5 E5"),  // has another pitch,
+    (30, 73.0, 45, 0.1, 74.0, "D5 (C#5) D5"),  // is a tap
+    (30, 74.0, 45, 0.1, 71.0, "D5 (D5) B4"),   // or is a cut.
+  )
+  var player = played([(74.0, 150)])
+  player.rest(rest_ms)
+  player.play_shaped(ms, sounds.bowed, _ => (note, volume))
+  player.play_shaped(150, sounds.bowed, _ => (next, volume))
+  expect heard(player).outline() == expected
 }
 
 test "a long note with vibrato and a pulsing bow is one note" {

@@ -1,0 +1,89 @@
+// Keeps a note's ringing or echo from being listed as another note.
+//
+// The wave doesn't repeat across a sudden fade, so what sounds on is cut off from its note by
+// unpitched frames. It would pass for a repeat of the note, but that it's so much fainter.
+import ./cuts { rest_share }
+import ./frames { Frame }
+import ./pitch { Pitch }
+import ./spans { Span }
+
+// A quarter of a second. What lasts longer after a note may be soft playing.
+const max_ring_frames = 50
+
+// A sudden fade bends the pitch that's measured for a low note.
+const max_bend_cents = 80
+
+// Where echoes cancel, the pitch can bend further. So what's under 70 ms and 24 dB down is taken
+// for ringing at any pitch.
+const max_scrap_frames = 13
+const scrap_share = 0.004
+
+// In the half second before the frame, there was a sound that was 15 dB louder.
+pub spec fn is_faint(frames: [Frame], at: Int) -> Bool {
+  at < frames.size
+    and any earlier in max(at - 100, 0)..at { frames[at].power < 0.03 * frames[earlier].power }
+}
+
+// Takes the pitch from the faint frames of each such repeat, which leaves it part of the rest.
+pub fn drop_faint_repeats(pitches: [Pitch?], frames: [Frame]) -> List<Pitch?> {
+  require pitches.size == frames.size
+
+  claim result.size == pitches.size
+  claim every at, found in result {
+    found == pitches[at] or (found is none and is_faint(frames, at))
+  }
+
+  notes = spans.divide(pitches).filter(span => span.pitch is not none)
+  var kept = copy pitches, last_played: Played? = none
+  for position, note in notes {
+    if last_played is some(played) and is_ringing(notes, position, played, frames) {
+      for at in note.start..note.end {
+        if played.drowns(frames, at, rest_share) { kept[at] = none }
+      }
+    } else {
+      last_played = Played(note, frames)
+    }
+  }
+
+  kept
+}
+
+// A note that may ring on, and the frame in which it's loudest.
+type Played { pitch: Pitch, end: Size, loudest: Size }
+  claim @end - max_ring_frames <= @loudest < @end
+
+fn Played.new(note: Span, frames: [Frame]) -> Played {
+  // Only a long note's end rings on. Its first frames may have the loudness of the note before.
+  start = max(note.start + spans.min_note_frames - 1, note.end - max_ring_frames)
+  offset = frames[start..note.end].find_max_by(frame => frame.power) else panic("it has 3 frames")
+  Played { pitch: note.pitch else panic("it's a note"), end: note.end, loudest: start + offset }
+}
+
+// Whether the frame comes soon after this note, with under that share of its power.
+fn Played.drowns(self, frames: [Frame], at: Int, share: F64) -> Bool {
+  @end <= at < @end + max_ring_frames and frames[at].power < share * frames[@loudest].power
+}
+
+// However soft a cut is, it can't depend on the note before it. But it has to lead into a note.
+fn is_ringing(notes: [Span], position: Int, played: Played, frames: [Frame]) -> Bool {
+  note = notes[position]
+  is_faint_repeat(note, played, frames)
+    and (not cuts.is_cut(note, notes, frames)
+      or is_faint_repeat(notes[position + 1], played, frames))
+}
+
+fn is_faint_repeat(note: Span, played: Played, frames: [Frame]) -> Bool {
+  if not played.drowns(frames, note.middle(), rest_share) { return false }
+
+  // Its edges may be louder, so long as they wouldn't be left as a note.
+  var loud = 0
+  for at in note.start..note.end {
+    if not played.drowns(frames, at, rest_share) { loud += 1 }
+  }
+
+  if loud >= spans.min_note_frames { return false }
+
+  // Any dip will do, since an echo may favor one of its note's harmonics.
+  frames[note.middle()].dips.any(dip => (dip.pitch - played.pitch).abs() < max_bend_cents)
+    or (note.size() <= max_scrap_frames and played.drowns(frames, note.middle(), scrap_share))
+}
