@@ -308,6 +308,19 @@ test "a cut that's an octave or a twelfth above the note before it is listed at 
   expect (result.notes()[1].tuning.measured - 100 * cut).abs() <= 2
 }
 
+test "a brief note after a rest isn't put in the octave of the note before the rest" {
+  (before, brief, after, expected) = each(
+    (59.0, 71.0, 76.0, "B3 (B4) E5"),
+    (62.0, 81.0, 88.0, "D4 (A5) E6"),
+    (62.0, 74.0, 67.0, "D4 (D5) G4"),
+  )
+  var player = played([(before, 150)])
+  player.rest(each(40, 3000))
+  player.play(brief, 30)
+  player.play(after, 150)
+  expect heard(player).outline() == expected
+}
+
 fn name_of(note: Int) -> Text { Tuning(100 * note, 0).name() }
 
 type LowNote = Int where 55 <= it <= 71
