@@ -87,6 +87,27 @@ test "a cut gets its own pitch after any note, with or without a rest" (
 }
 
 type NotePitch = Int where 5500 <= it <= 8800
+type HeldFrames = Int where 1 <= it <= 14
+type Phrase = List<(NotePitch, HeldFrames)> where 1 <= it.size <= 3
+type SilentFrames = Int where 4 <= it <= 30
+type NoisyFrames = Int where 12 <= it <= 30
+
+fn frames_of(phrase: Phrase) -> List<Frame> {
+  phrase.flat_map(((pitch, length)) => perfect(pitch, length))
+}
+
+test "the phrases on either side of a rest are each followed as they'd be alone" (
+  first: Phrase,
+  second: Phrase,
+  silent: SilentFrames,
+  noisy: NoisyFrames,
+) {
+  (before, after) = (frames_of(first), frames_of(second))
+  for rest in [silence(silent), noise(noisy)] {
+    expect follow(before + rest + after) == follow(before) + held(none, rest.size) + follow(after)
+  }
+}
+
 type RoughFrames = Int where 1 <= it <= 10
 
 test "50 ms at any note's octave, twelfth or double octave stays in that note" (
