@@ -50,6 +50,7 @@
   If they're slurred, the blur between them can join pitches that are up to 80 cents apart.
 - A jump of an octave, a twelfth or two octaves and back is taken for roughness within those limits,
   even if it was played on purpose.
+- The search starts afresh after a rest, which is a gap that's 15 dB quieter or over 55 ms long.
 - A cut's fall is taken to the nearest semitone, so it's from 60 to 549 cents.
 - A cut's pitch is the highest at which it repeats clearly. So a low note whose fundamental is very
   weak can seem to end in one.

@@ -43,8 +43,11 @@ const slip_intervals = [1200, 1902, 2400]
 // On a low note, the frames on either side of a sudden change can each be out by 45 cents.
 const slip_tolerance = 90
 
+// 55 ms. A longer gap is more than a moment's roughness.
+const max_scratch_frames = 11
+
 // One place where the path may be in a frame, and that frame's favorite.
-data Choice { dip: Dip?, favorite: Dip }
+data Choice { dip: Dip?, favorite: Dip, follows_rest: Bool }
 
 fn Choice.cost(self) -> Int {
   if @dip is none { skip_cost } else if @dip == @favorite { 0 } else { other_dip_cost }
@@ -113,10 +116,10 @@ fn path_pitches(frames: [Frame]) -> List<Pitch?> {
     if is_amid_plain(frames, at) { found == plain_pitch(frames[at]) }
   }
 
-  // The path steps straight over the other frames, so it remembers its octave across a gap.
+  // The path steps straight over the other frames, so it remembers its octave across a scratch.
   repeating = List.filled_by(frames.size, at => at).filter(at => frames[at].has_clear_dip())
   proof repeating_frames_are_in_order(frames, frames.size, repeating)
-  trellis = repeating.map(at => choices(frames[at]))
+  trellis = repeating.map(at => choices(frames[at], is_after_rest(frames, at)))
   path = cheapest_path(trellis)
   var pitches: List<Pitch?> = List.filled(frames.size, none)
   for step, at in repeating {
@@ -160,15 +163,23 @@ fn clear_pitch(frame: Frame, choice: Int) -> Pitch? {
   if dip.is_clear() { dip.pitch } else { none }
 }
 
+// Whether the gap since the last frame that repeated is too long or too quiet for a scratch.
+fn is_after_rest(frames: [Frame], at: Int) -> Bool {
+  recent = frames[max(at - max_scratch_frames - 1, 0)..at]
+  last = recent.find_last_where(frame => frame.has_clear_dip()) else return true
+  playing = min(recent[last].power, frames[at].power)
+  recent[last + 1..].any(frame => frame.power < cuts.rest_share * playing)
+}
+
 // There's a choice for each dip, in order, and then one for having no pitch.
-fn choices(frame: Frame) -> List<Choice> {
+fn choices(frame: Frame, follows_rest: Bool) -> List<Choice> {
   require not frame.dips.is_empty()
 
   claim are_choices_in(frame, result)
 
   favorite = favorite_of(frame.dips)
-  var all = frame.dips.map(dip => Choice { dip, favorite })
-  all.push(Choice { dip: none, favorite })
+  var all = frame.dips.map(dip => Choice { dip, favorite, follows_rest })
+  all.push(Choice { dip: none, favorite, follows_rest })
   all
 }
 
@@ -195,7 +206,8 @@ fn move_cost(from: Choice, to: Choice) -> Int {
   claim never panics
   claim 0 <= result <= slip_cost
 
-  if from.dip is none and to.dip is none { return 0 }
+  // A new phrase may begin anywhere.
+  if to.follows_rest or (from.dip is none and to.dip is none) { return 0 }
   (some(before), some(after)) = (from.dip, to.dip) else return gap_cost
   interval = (after.pitch - before.pitch).abs()
   if slip_intervals.any(slip => is_near(interval, slip))

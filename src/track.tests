@@ -28,10 +28,11 @@ test "a frame that only repeats clearly in the wrong octave gets no pitch" {
 }
 
 test "a slip isn't taken just because there's a gap on each side of it" {
-  gap = List.filled(3, frame_of([]))
+  length = each(3, 11)
+  gap = List.filled(length, frame_of([]))
   slip = List.filled(6, frame_of([(8100, 10), (6900, 10)]))
   expect follow(clean(6900, 20) + gap + slip + gap + clean(6900, 20))
-    == held(6900, 20) + held(none, 3) + held(6900, 6) + held(none, 3) + held(6900, 20)
+    == held(6900, 20) + held(none, length) + held(6900, 6) + held(none, length) + held(6900, 20)
 }
 
 test "a quaver an octave away is followed" {
@@ -152,7 +153,7 @@ test "a cut's frame that only repeats clearly in the wrong octave doesn't get th
 
 type Near = Int where 0 <= it <= 24
 type FewDips = List<(Near, Aperiodicity)> where 1 <= it.size <= 3
-type FewFrames = List<FewDips> where 1 <= it.size <= 5
+type FewFrames = List<(FewDips, Bool)> where 1 <= it.size <= 5
 
 fn path_cost(trellis: [List<Choice>], path: [Int]) -> Int {
   var total = 0
@@ -166,8 +167,9 @@ fn path_cost(trellis: [List<Choice>], path: [Int]) -> Int {
 }
 
 test "no path is cheaper than the one that's found" (drawn: FewFrames) {
-  trellis = drawn.map(dips => {
-    choices(frame_of(dips.map(((step, aperiodicity)) => (Pitch(5700 + 100 * step), aperiodicity))))
+  trellis = drawn.map(((dips, follows_rest)) => {
+    frame = frame_of(dips.map(((step, aperiodicity)) => (Pitch(5700 + 100 * step), aperiodicity)))
+    choices(frame, follows_rest)
   })
 
   var paths: List<List<Int>> = [[]]
