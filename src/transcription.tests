@@ -281,6 +281,23 @@ test "a slow slide of a tone isn't a main note of its own" {
   expect notes[1].tuning.name() == "F#5" and notes[1].tuning.cents == 0
 }
 
+// Slides `semitones` up to the note, as a finger does that starts and stops gently, and holds it.
+fn Player.ease_into(edit self, note: F64, semitones: F64, ms: Int) {
+  @play_shaped(ms + 300, sounds.bowed, at => {
+    left = (1.0 + (math.pi * min(at / F64(ms), 1.0)).cos()) / 2.0
+    (note - semitones * left, 1.0)
+  })
+}
+
+test "a slide that starts gently isn't taken for an open string" {
+  var player = played([(71.0, 300)])
+  player.rest(100)
+  player.ease_into(78.0, 2.0, 250)
+  result = heard(player)
+  expect result.notes().map(note => note.role) == [:main, :slide, :main]
+  expect result.reference == 0
+}
+
 test "a note that's held before it slides away is still a main note" {
   var player = Player()
   player.play(76.0, 200)
