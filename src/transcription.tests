@@ -281,18 +281,46 @@ test "a slow slide of a tone isn't a main note of its own" {
   expect notes[1].tuning.name() == "F#5" and notes[1].tuning.cents == 0
 }
 
-// Slides `semitones` up to the note, as a finger does that starts and stops gently, and holds it.
-fn Player.ease_into(edit self, note: F64, semitones: F64, ms: Int) {
+type SlideShape = straight | eased | slowing | hastening
+
+// The share of the way that's left, when that share of the time has gone.
+fn SlideShape.left(self, time: F64) -> F64 {
+  match self {
+    :straight => 1.0 - time
+    :eased => (1.0 + (math.pi * time).cos()) / 2.0
+    :slowing => (1.0 - time) * (1.0 - time)
+    :hastening => 1.0 - time * time
+  }
+}
+
+// Slides that many semitones up to the note, and holds it for 300 ms.
+fn Player.slide_into(edit self, note: F64, semitones: F64, ms: Int, shape: SlideShape) {
   @play_shaped(ms + 300, sounds.bowed, at => {
-    left = (1.0 + (math.pi * min(at / F64(ms), 1.0)).cos()) / 2.0
-    (note - semitones * left, 1.0)
+    (note - semitones * shape.left(min(at / F64(ms), 1.0)), 1.0)
   })
+}
+
+type SlideNote = Int where 59 <= it <= 83
+type SlideCents = Int where 150 <= it <= 400
+type SlideMs = Int where 80 <= it <= 400
+
+test "the only main note in a slide of any shape is the one that it reaches" (
+  note: SlideNote,
+  cents: SlideCents,
+  ms: SlideMs,
+  shape: SlideShape,
+  is_upward: Bool,
+) {
+  var player = Player()
+  player.slide_into(F64(note), F64(if is_upward { cents } else { -cents }) / 100.0, ms, shape)
+  mains = heard(player).notes().filter(found => found.role is :main)
+  expect mains.size == 1 and (mains[0].tuning.measured - 100 * note).abs() <= 2
 }
 
 test "a slide that starts gently isn't taken for an open string" {
   var player = played([(71.0, 300)])
   player.rest(100)
-  player.ease_into(78.0, 2.0, 250)
+  player.slide_into(78.0, 2.0, 250, :eased)
   result = heard(player)
   expect result.notes().map(note => note.role) == [:main, :slide, :main]
   expect result.reference == 0
