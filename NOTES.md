@@ -55,7 +55,7 @@
 - A cut's pitch is the highest at which it repeats clearly. So a low note whose fundamental is very
   weak can seem to end in one.
 - A slide of a semitone is usually part of its note. A wider one is listed before it, as an ornament
-  if it's brief and otherwise as a `slide`.
+  if it's brief and otherwise as a `slide`. One that falls away into a rest may end in a main note.
 - The reference is the one that the main notes agree with best. Long notes count for more, and G3,
   D4, A4 and E5 count eight times, since they're the open strings. It's one value for the recording.
   One that they'd agree with better a cent further out, past the quarter tone, is a last resort.

@@ -223,8 +223,11 @@ fn role_of(span: Span, pitches: [Pitch?], ornament_ms: Int) -> Role {
   if is_slide(span, pitches) { :slide } else { :main }
 }
 
-// A slide moves at least this far from each third of its length to the next.
+// A slide moves at least this far from the middle third of its length to the last.
 const min_slide_cents = 30
+
+// It may move less from the first third, where the finger is still gathering speed.
+const min_start_cents = 12
 
 // Whether the pitch keeps moving one way, and runs on into the next note without a jump.
 fn is_slide(span: Span, pitches: [Pitch?]) -> Bool {
@@ -236,6 +239,8 @@ fn is_slide(span: Span, pitches: [Pitch?]) -> Bool {
   early = spans.median(pitches, span.start, span.start + third)
   middle = spans.median(pitches, span.start + third, span.end - third)
   late = spans.median(pitches, span.end - third, span.end)
-  min(middle - early, late - middle) >= min_slide_cents
-    or min(early - middle, middle - late) >= min_slide_cents
+  direction = (last - early).sign()
+  (last - early).abs() >= spans.min_step_cents
+    and direction * (middle - early) >= min_start_cents
+    and direction * (late - middle) >= min_slide_cents
 }

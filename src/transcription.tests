@@ -293,9 +293,9 @@ fn SlideShape.left(self, time: F64) -> F64 {
   }
 }
 
-// Slides that many semitones up to the note, and holds it for 300 ms.
+// Slides that many semitones up to the note, and holds it for 450 ms.
 fn Player.slide_into(edit self, note: F64, semitones: F64, ms: Int, shape: SlideShape) {
-  @play_shaped(ms + 300, sounds.bowed, at => {
+  @play_shaped(ms + 450, sounds.bowed, at => {
     (note - semitones * shape.left(min(at / F64(ms), 1.0)), 1.0)
   })
 }
