@@ -33,6 +33,18 @@ test "two columns are refused" {
   expect read("1 2 3\n4 5").size == 5
 }
 
+test "columns and decimal commas are refused, though the lines aren't all alike" {
+  text = each(
+    "1 2\n3 4\n5",                // Stereo that's cut short.
+    "44100\n1 2\n3 4\n",          // Stereo under its rate.
+    "0.000 1 2\n0.001 3 4\n",     // Times and stereo.
+    "0\n0,5\n-0,25\n",            // Decimal commas, with a whole number among them.
+    "950\n1,200\n1,400\n",        // Thousands.
+    "0,5\t0,25\n-0,125\t0,75\n",  // Stereo with decimal commas.
+  )
+  expect read(text) fails _
+}
+
 test "an empty list is refused" {
   expect read(each("", "\n", "[]", "# no")) fails Problem.no_samples
 }
