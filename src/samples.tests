@@ -55,3 +55,34 @@ test "what's written reads back" (first: i16, others: List<i16>, on_one_line: Bo
   text = numbers.map(number => "{number}").join(if on_one_line { ", " } else { "\n" })
   expect read(text) == numbers.map(number => F32(number))
 }
+
+type Columns = Int where 2 <= it <= 3
+type PerLine = Int where 4 <= it <= 12
+type Numbers = List<i16> where it.size >= 6
+
+fn in_lines(numbers: [i16], per_line: Int, separator: Str) -> Text {
+  numbers.chunks(per_line).map(line => line.map(number => "{number}").join(separator)).join("\n")
+}
+
+test "a table is never read as one channel, whatever heads it and wherever it's cut short" (
+  heading: List<i16>,
+  numbers: Numbers,
+  columns: Columns,
+) {
+  table_text = in_lines(numbers, columns, each(" ", "\t", ",", ", "))
+  expect read(in_lines(heading.first_items(5), 5, " ") + "\n" + table_text) fails _
+}
+
+test "a number with a comma in it is never read as two" (
+  numbers: Numbers,
+  whole: List<i16>,
+  per_line: u8,
+) {
+  written = whole.map(number => "{number}") + numbers.map(number => "{number},125")
+  expect read(written.chunks(Int(per_line) + 1).map(line => line.join(" ")).join("\n")) fails _
+}
+
+test "a list that's wrapped over lines reads back" (numbers: Numbers, per_line: PerLine) {
+  expect read(in_lines(numbers, per_line, each(" ", ",", ", ")))
+    == numbers.map(number => F32(number))
+}
