@@ -37,7 +37,9 @@
 
 ## Other rules that a user would notice
 - The list may be in one pair of square brackets, and `#` begins a comment.
-- A list with two numbers on every line is refused, as it's likely to be stereo or to have times.
+- A list is refused if several lines have two numbers, or three, and fewer lines have more. It's
+  likely to be stereo, or to have times or decimal commas. So is a line such as `0,5 0,25`. A table
+  of four columns or more can't be told from a wrapped list, and is read as one channel.
 - The lowest pitch that's looked for is 160 Hz, a little under E3.
 - A sound that's 40 dB quieter than the loud playing is unpitched, even if it repeats.
 - The last frame counts in full, so the listing may end up to 5 ms after the recording.

@@ -13,18 +13,28 @@ pub fn Recording.around(self, middle: Int, reach: Int) -> List<F64> {
   List.filled_by(2 * reach + 1, at => F64(@samples[(middle - reach + at).clamp(0, last)]))
 }
 
-pub type Problem = not_a_sample(line: Int) | two_columns | unmatched_bracket | no_samples
+pub type Problem =
+  | not_a_sample(line: Int)
+  | comma_in_number(line: Int)
+  | columns(count: Int)
+  | unmatched_bracket
+  | no_samples
 
 pub fn Problem.message(self) -> Text {
   match self {
     :not_a_sample(line) => "line {line}: expected samples, which are numbers such as -0.25 or 1200"
-    :two_columns => "every line has two numbers, like stereo or times and samples: keep one column"
+    :comma_in_number(line) => "line {line}: a number has a comma in it: write 0.5 or 1200"
+    :columns(count) =>
+      "lines have {count} numbers, like stereo, times or commas in numbers: keep one column"
     :unmatched_bracket => "the list opens with [ and is never closed"
     :no_samples => "there are no samples"
   }
 }
 
 const separators = ascii_set(" \t\r,")
+
+// A line with more numbers than this is from a list that's wrapped, and not from a table.
+const max_columns = 3
 
 type Brackets = absent | open | closed
 
@@ -33,8 +43,8 @@ pub type Reader {
   samples: List<F32> = [],
   line_number: Int = 0,
   brackets: Brackets = :absent,
-  lines_with_samples: Int = 0,
-  lines_with_two: Int = 0,
+  narrow_lines: [Int; max_columns + 1] = [0; max_columns + 1],  // By how many numbers they have.
+  wide_lines: Int = 0,
 }
 
 pub fn Reader.new() -> Reader { Reader {} }
@@ -58,17 +68,26 @@ pub fn Reader.add_line(edit self, line: [u8]) {
   size_before = @samples.size
   @add_numbers(rest)
   added = @samples.size - size_before
-  if added > 0 { @lines_with_samples += 1 }
-  if added == 2 { @lines_with_two += 1 }
+  if added <= max_columns { @narrow_lines[added] += 1 } else { @wide_lines += 1 }
 }
 
 fn Reader.add_numbers(edit self, text: [u8]) {
-  var rest = text[text.skip(0, separators)..]
+  var rest = text[text.skip(0, separators)..], has_bare_comma = false, has_bare_space = false
   while not rest.is_empty() {
     end = rest.find_in(separators) else rest.size
     @samples.push(rest[..end].to_f32() else fail Problem.not_a_sample(@line_number))
-    rest = rest[rest.skip(end, separators)..]
+    next = rest.skip(end, separators)
+    if next < rest.size {
+      between = rest[end..next]
+      if between == "," { has_bare_comma = true }
+      if not between.has(',') { has_bare_space = true }
+    }
+
+    rest = rest[next..]
   }
+
+  // In "0,5 0,25", it's the space that parts the numbers.
+  if has_bare_comma and has_bare_space { fail Problem.comma_in_number(@line_number) }
 }
 
 pub fn Reader.finish(take self, rate: Rate) -> Recording {
@@ -76,7 +95,10 @@ pub fn Reader.finish(take self, rate: Rate) -> Recording {
   if @samples.is_empty() { fail Problem.no_samples }
 
   // Read as one channel, two columns would give a tune at half speed and an octave down.
-  if @lines_with_two > 1 and @lines_with_two == @lines_with_samples { fail Problem.two_columns }
+  // Lines with one number don't count against that, since among decimal commas they may be zeros.
+  for count in 2..=max_columns {
+    if @narrow_lines[count] > max(@wide_lines, 1) { fail Problem.columns(count) }
+  }
 
   Recording { samples: take @samples, rate }
 }

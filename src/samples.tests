@@ -27,22 +27,19 @@ test "a list of lists, or one that's cut short, is refused" {
 }
 
 test "two columns are refused" {
-  expect read("# left right\n1 2\n3 4\n") fails Problem.two_columns
-  expect read("0,5\n0,25\n") fails Problem.two_columns
+  expect read("# left right\n1 2\n3 4\n") fails Problem.columns(2)
+  expect read("0,5\n0,25\n") fails Problem.columns(2)
   expect read("1 2").size == 2
   expect read("1 2 3\n4 5").size == 5
 }
 
 test "columns and decimal commas are refused, though the lines aren't all alike" {
-  text = each(
-    "1 2\n3 4\n5",                // Stereo that's cut short.
-    "44100\n1 2\n3 4\n",          // Stereo under its rate.
-    "0.000 1 2\n0.001 3 4\n",     // Times and stereo.
-    "0\n0,5\n-0,25\n",            // Decimal commas, with a whole number among them.
-    "950\n1,200\n1,400\n",        // Thousands.
-    "0,5\t0,25\n-0,125\t0,75\n",  // Stereo with decimal commas.
-  )
-  expect read(text) fails _
+  expect read("1 2\n3 4\n5") fails Problem.columns(2)  // Stereo that's cut short.
+  expect read("44100\n1 2\n3 4\n") fails Problem.columns(2)  // Stereo under its rate.
+  expect read("0.000 1 2\n0.001 3 4\n") fails Problem.columns(3)  // Times and stereo.
+  expect read("0\n0,5\n-0,25\n") fails Problem.columns(2)  // Decimal commas, and a whole number.
+  expect read("950\n1,200\n1,400\n") fails Problem.columns(2)  // Thousands.
+  expect read("0,5\t0,25\n-0,125\t0,75\n") fails Problem.comma_in_number(1)
 }
 
 test "an empty list is refused" {
@@ -70,7 +67,7 @@ test "a table is never read as one channel, whatever heads it and wherever it's 
   columns: Columns,
 ) {
   table_text = in_lines(numbers, columns, each(" ", "\t", ",", ", "))
-  expect read(in_lines(heading.first_items(5), 5, " ") + "\n" + table_text) fails _
+  expect read(in_lines(heading.first_items(5), 5, " ") + "\n" + table_text) fails Problem.columns(_)
 }
 
 test "a number with a comma in it is never read as two" (
