@@ -85,3 +85,22 @@ test "a list that's wrapped over lines reads back" (numbers: Numbers, per_line: 
   expect read(in_lines(numbers, per_line, each(" ", ",", ", ")))
     == numbers.map(number => F32(number))
 }
+
+type Line = one | two | many | comment | blank | word
+
+table Line.text(self) -> Str {
+  :one     => "1"
+  :two     => "2 3"
+  :many    => "4,5,6,7"
+  :comment => "8 # 9"
+  :blank   => ""
+  :word    => "left"
+}
+
+fn outcome(lines: [Line], ending: Str) -> Text {
+  "{read(lines.map(line => "{line.text()}{ending}").join(""))}" catch problem { problem.message() }
+}
+
+test "a file reads the same whatever ends its lines" (lines: List<Line>) {
+  expect outcome(lines, each("\r", "\r\n")) == outcome(lines, "\n")
+}
