@@ -30,7 +30,7 @@ type ReferenceHertz = F64 where 220.0 <= it <= 880.0, "must be 220 to 880"
 
 fn read_recording(options: Options) -> Recording {
   var reader = samples.Reader.new()
-  io.reader_or_stdin(options.file?.path()).each_line(line => reader.add_line(line))
+  io.reader_or_stdin(options.file?.path()).each_line(text => reader.add_text(text))
   reader.finish(options.rate)
 }
 

@@ -31,7 +31,7 @@ pub fn Problem.message(self) -> Text {
   }
 }
 
-const separators = ascii_set(" \t\r,")
+const separators = ascii_set(" \t,")
 
 // A line with more numbers than this is from a list that's wrapped, and not from a table.
 const max_columns = 3
@@ -49,7 +49,12 @@ pub type Reader {
 
 pub fn Reader.new() -> Reader { Reader {} }
 
-pub fn Reader.add_line(edit self, line: [u8]) {
+// Takes the text up to a line feed. In an old Mac's file, that's many lines that end in CR.
+pub fn Reader.add_text(edit self, text: [u8]) {
+  for line in text.split('\r') { @add_line(line) }
+}
+
+fn Reader.add_line(edit self, line: [u8]) {
   @line_number += 1
   var rest = line[..line.find_or_end('#')].trim()
   if rest.is_empty() { return }

@@ -1,6 +1,6 @@
 fn read(text: Str) -> List<F32> {
   var reader = Reader.new()
-  for line in text.lines() { reader.add_line(line) }
+  for line in text.lines() { reader.add_text(line) }
   reader.finish(8000).samples
 }
 
