@@ -166,6 +166,13 @@ fn note_pitches(frames: [Frame]) -> List<Pitch?> {
     if chosen is some(found) { frames[at].repeats_clearly_at(found) }
   }
 
+  // A tracked frame keeps its pitch, unless it's hushed or the path held it off its own.
+  spec tracked = track.follow(frames)
+  claim every at, found in result {
+    found == tracked[at]
+      or (found is none and (is_hushed(frames, at) or tracked[at] != track.own_pitch(frames[at])))
+  }
+
   claim every start in 0..frames.size {
     if is_plain_note(frames, start) { spans.is_steady(result, start + 5, start + 10) }
   }
