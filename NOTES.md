@@ -9,6 +9,13 @@
 - **Is a fiddle that's tuned a semitone up playing in D or in E flat?** The sound can't tell us. The
   reference is looked for within a quarter tone of A = 440 Hz, so notes are named as they sound,
   unless `--reference` says otherwise.
+- **Is a flat F an open E?** At A = 432 Hz, an F5 that's played 20 cents flat is also the open E of
+  a fiddle at 452 Hz. If such notes outweigh the open strings, the whole tune is named a semitone
+  out, unless `--reference` is given. Favoring 440 Hz would misname a fiddle that really is so high.
+- **Is a weak G3 a G4?** It's listed so if its odd harmonics have under about 8% of its power, which
+  may happen on a real G string. Naming it G3 would let an echo drag other notes down an octave.
+- **Is a steady whine in a pause a note?** It is if it's within 40 dB of the playing. One at 200 Hz
+  passes for the open G, and a long one then sets the reference 35 cents sharp.
 - **What's a clear repetition?** It's taken to be a YIN normalized difference of at most 0.2.
 - **When does a cut lead straight into a note?** It's taken to be within 15 ms, with no drop of
   15 dB between them. So a rest of 15 ms or more parts them, and one of 10 ms may not. A cut is
@@ -50,6 +57,7 @@
 - A change of bow parts two notes of one pitch by one unpitched frame, where the sound is quietest.
 - Pitches that are less than 60 cents apart run together as one note, whose pitch is their median.
   If they're slurred, the blur between them can join pitches that are up to 80 cents apart.
+- A vibrato that swings 60 cents or more each way is listed as a run of notes.
 - A jump of an octave, a twelfth or two octaves and back is taken for roughness within those limits,
   even if it was played on purpose.
 - The search starts afresh after a rest, which is a gap that's 15 dB quieter or over 55 ms long.
@@ -58,6 +66,7 @@
   weak can seem to end in one.
 - A slide of a semitone is usually part of its note. A wider one is listed before it, as an ornament
   if it's brief and otherwise as a `slide`. One that falls away into a rest may end in a main note.
+  A quaver with a wide vibrato that glides into the next note is now and then called a slide.
 - The reference is the one that the main notes agree with best. Long notes count for more, and G3,
   D4, A4 and E5 count eight times, since they're the open strings. It's one value for the recording.
   One that they'd agree with better a cent further out, past the quarter tone, is a last resort.

@@ -107,12 +107,14 @@ Printing:
 - **Which dip is a frame's favorite,** so that a real note has a plain pitch, in the right octave.
 - **That roughness stays in its note's octave,** on drawn frames, and from sound on every note from
   G3 to E6. NOTES.md has the cases where it doesn't.
+- **That a phrase's octave doesn't depend on what was played across a rest.**
 - **That a cut's name doesn't depend on the note before it,** since the path's next note might.
 - **That what was played is what's listed,** with the fiddle's tuning told apart from the player's.
   Drawn tunes, in five tones and at six sample rates, have to come out exactly through hiss and a
   faint echo. With an echo that's 10 dB down, nine in ten have to. Their ornaments last 30 ms or
   more, their slurred steps are 80 cents or more, and the louder echo's rests aren't checked.
 - **Where notes are parted:** at steps, changes of bow, rough patches and slides.
+- **Which long notes are slides,** on drawn slides of four shapes.
 - **That a note's ringing is left out,** and that soft playing isn't.
 - **Reading the samples and the options, and the rest of the printing:** the columns, the hertz, the
   reference's line, the last table and `--frames`. Drawn reports are read back from their text.
