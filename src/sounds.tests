@@ -33,6 +33,11 @@ pub fn Player.play_shaped(edit self, ms: Int, harmonics: [F64], shape: fn(F64) -
 
 pub fn Player.play(edit self, note: F64, ms: Int) { @play_shaped(ms, bowed, _ => (note, 1.0)) }
 
+// Plays that many decibels below `play`.
+pub fn Player.play_softly(edit self, note: F64, ms: Int, decibels: Int, harmonics: [F64] = bowed) {
+  @play_shaped(ms, harmonics, _ => (note, 10.0.pow(F64(-decibels) / 20.0)))
+}
+
 pub fn Player.rest(edit self, ms: Int) { @samples.grow_by(@sample_count(ms), 0.0) }
 
 pub fn Player.hiss(edit self, ms: Int, seed: Int = 1) {

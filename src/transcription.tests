@@ -238,6 +238,15 @@ test "soft playing isn't taken for the ringing of the note before it" {
   expect heard(player).outline() == expected
 }
 
+test "a soft quaver an octave or a twelfth up isn't taken for the ringing of the note before it" {
+  (first, leap, last, expected) =
+    each((62.0, 74.0, 71.0, "D4 D5 B4"), (57.0, 76.0, 73.0, "A3 E5 C#5"))
+  var player = played([(first, 200)], 8000)
+  player.play_softly(leap, 130, 18)
+  player.play(last, 200)
+  expect heard(player).outline() == expected
+}
+
 test "a long note with vibrato and a pulsing bow is one note" {
   var player = Player()
   player.play_shaped(700, sounds.bowed, at => {
