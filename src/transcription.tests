@@ -247,6 +247,26 @@ test "a soft quaver an octave or a twelfth up isn't taken for the ringing of the
   expect heard(player).outline() == expected
 }
 
+type QuaverMs = Int where 100 <= it <= 240
+type SofterDecibels = Int where 0 <= it <= 23
+
+test "a quaver at any other pitch is listed, though it's played softly" (
+  first: tunes.FiddleNote,
+  tone: Tone,
+  ms: QuaverMs,
+  decibels: SofterDecibels,
+  other: tunes.FiddleNote,
+) {
+  for second in [other, first + 12, first + 19, first + 24, first - 12, first - 19] {
+    if second == first or not (55 <= second <= 88) { continue }
+    var player = Player()
+    player.play_softly(F64(first), 150, 0, tone.harmonics())
+    player.play_softly(F64(second), ms, decibels, tone.harmonics())
+    player.rest(20)
+    expect heard(player).outline() == "{name_of(first)} {name_of(second)}"
+  }
+}
+
 test "a long note with vibrato and a pulsing bow is one note" {
   var player = Player()
   player.play_shaped(700, sounds.bowed, at => {
