@@ -27,10 +27,11 @@
 - **How deep a dip is a change of bow?** It's taken to be 6 dB within 25 ms on each side, or 12 dB
   within half a second. Repeated notes with a gentler dip are listed as one, since a vibrato or a
   pulsing bow can do as much to a long note.
-- **What's only a note's ringing or echo?** It's taken to be a repeat of its pitch that's 15 dB
-  quieter and is over within a quarter of a second, or a sound of any pitch in that time that's
-  24 dB quieter and under 70 ms. Those are unpitched, even if they were played, unless they're cuts.
-  An echo that's louder or longer can still be listed as a note.
+- **What's only a note's ringing or echo?** It's over within a quarter of a second of the note.
+  It's 15 dB quieter at the note's own pitch, or 24 dB quieter at an octave, a twelfth or a higher
+  harmonic, or 24 dB quieter and under 70 ms at any pitch. Those are unpitched, even if they were
+  played, unless they're cuts. An echo that's louder or longer can still be listed as a note. So can
+  a soft leap's own echo, if it ends over a quarter of a second after the loud note.
 
 ## Rules that must always hold
 1. Notes never overlap, and notes and unpitched stretches together cover every frame exactly once.

@@ -18,8 +18,12 @@ const rounding_share = 1e-9
 // 40 dB. What's this much quieter than the playing is the room or the recorder.
 const background_share = 1e-4
 
-// The power is a mean square, on the samples' own scale.
-pub data Frame { dips: List<Dip>, power: F64 }
+// The powers are mean squares, on the samples' own scale.
+pub data Frame {
+  dips: List<Dip>,
+  power: F64,       // After the filter, which can favor a low note over a high one by 8 dB.
+  full_power: F64,  // Before the filter, so it has any rumble too.
+}
 
 pub fn Frame.has_clear_dip(self) -> Bool { @dips.any(dip => dip.is_clear()) }
 
@@ -59,18 +63,24 @@ fn analyze_frame(recording: Recording, index: Int) -> Frame {
   reach = yin.reach(recording.rate) + filter.margin(recording.rate)
   raw = recording.around(middle, reach)
   wave = filter.band_pass(raw, recording.rate)
-  power = middle_power(wave, recording.rate)
+  power = mean_square(middle_of(wave, recording.rate))
+  full_power = variance(middle_of(raw, recording.rate))
 
   // The errors around a click or along a smooth slope can repeat, but they aren't a sound.
-  if power <= rounding_share * mean_square(raw) { return Frame { dips: [], power } }
+  if power <= rounding_share * mean_square(raw) { return Frame { dips: [], power, full_power } }
 
-  Frame { dips: yin.dips(wave, recording.rate), power }
+  Frame { dips: yin.dips(wave, recording.rate), power, full_power }
 }
 
-// The mean square of the wave, for a frame's length on each side of its middle.
-fn middle_power(wave: [F64], rate: Int) -> F64 {
+// A frame's length on each side of the wave's middle.
+fn middle_of(wave: [F64], rate: Int) -> [F64] {
   half = rate / frames_per_second
-  mean_square(wave[wave.size / 2 - half..wave.size / 2 + half])
+  wave[wave.size / 2 - half..wave.size / 2 + half]
 }
 
 fn mean_square(wave: [F64]) -> F64 { math.dot(wave, wave) / F64(wave.size) }
+
+// The mean square about the wave's own center.
+fn variance(wave: [F64]) -> F64 {
+  mean_square(wave) - (math.sum(wave) / F64(wave.size)).powi(2)
+}

@@ -4,7 +4,7 @@
 // unpitched frames. It would pass for a repeat of the note, but that it's so much fainter.
 import ./cuts { rest_share }
 import ./frames { Frame }
-import ./pitch { Pitch }
+import ./pitch { Pitch, octave }
 import ./spans { Span }
 
 // A quarter of a second. What lasts longer after a note may be soft playing.
@@ -13,10 +13,12 @@ const max_ring_frames = 50
 // A sudden fade bends the pitch that's measured for a low note.
 const max_bend_cents = 80
 
+// 24 dB. An echo may favor one of its note's harmonics, but a louder sound there is a soft leap.
+const echo_share = 0.004
+
 // Where echoes cancel, the pitch can bend further. So what's under 70 ms and 24 dB down is taken
-// for ringing at any pitch.
+// for an echo at any pitch.
 const max_scrap_frames = 13
-const scrap_share = 0.004
 
 // In the half second before the frame, there was a sound that was 15 dB louder.
 pub spec fn is_faint(frames: [Frame], at: Int) -> Bool {
@@ -34,19 +36,26 @@ pub fn drop_faint_repeats(pitches: [Pitch?], frames: [Frame]) -> List<Pitch?> {
   }
 
   notes = spans.divide(pitches).filter(span => span.pitch is not none)
-  var kept = copy pitches, last_played: Played? = none
+  var kept = copy pitches, recent: Recent? = none
   for position, note in notes {
-    if last_played is some(played) and is_ringing(notes, position, played, frames) {
+    if recent is some(before) and is_ringing(notes, position, before, frames) {
       for at in note.start..note.end {
-        if played.drowns(frames, at, rest_share) { kept[at] = none }
+        if before.loud.drowns(frames, at, rest_share) { kept[at] = none }
       }
+    } else if edit recent is some(before) and may_be_echo(note, before.loud, frames) {
+      before.last = Played(note, frames)
     } else {
-      last_played = Played(note, frames)
+      played = Played(note, frames)
+      recent = Recent { loud: played, last: played }
     }
   }
 
   kept
 }
+
+// The last note that couldn't be an echo itself, and the last that was kept. They differ after a
+// soft leap, and then what's nearly as loud as the leap is more soft playing.
+data Recent { loud: Played, last: Played }
 
 // A note that may ring on, and the frame in which it's loudest.
 type Played { pitch: Pitch, end: Size, loudest: Size }
@@ -65,25 +74,46 @@ fn Played.drowns(self, frames: [Frame], at: Int, share: F64) -> Bool {
 }
 
 // However soft a cut is, it can't depend on the note before it. But it has to lead into a note.
-fn is_ringing(notes: [Span], position: Int, played: Played, frames: [Frame]) -> Bool {
+fn is_ringing(notes: [Span], position: Int, before: Recent, frames: [Frame]) -> Bool {
   note = notes[position]
-  is_faint_repeat(note, played, frames)
-    and (not cuts.is_cut(note, notes, frames)
-      or is_faint_repeat(notes[position + 1], played, frames))
+  before.explains(note, frames)
+    and (not cuts.is_cut(note, notes, frames) or before.explains(notes[position + 1], frames))
 }
 
-fn is_faint_repeat(note: Span, played: Played, frames: [Frame]) -> Bool {
-  if not played.drowns(frames, note.middle(), rest_share) { return false }
+fn Recent.explains(self, note: Span, frames: [Frame]) -> Bool {
+  is_faint_repeat(note, @loud, frames) and @last.drowns(frames, note.middle(), rest_share)
+}
 
-  // Its edges may be louder, so long as they wouldn't be left as a note.
+// A leap up also repeats at the note's pitch, and so may one down. Its own pitch gives it away.
+fn is_faint_repeat(note: Span, played: Played, frames: [Frame]) -> Bool {
+  if not may_be_echo(note, played, frames) { return false }
+
+  rise = (note.pitch else panic("it's a note")) - played.pitch
+  if rise > octave - max_bend_cents {
+    limit = echo_share * frames[played.loudest].full_power
+    holds_throughout(note, at => frames[at].full_power < limit)
+  } else {
+    rise.abs() < max_bend_cents or is_scrap(note, played, frames)
+  }
+}
+
+fn may_be_echo(note: Span, played: Played, frames: [Frame]) -> Bool {
+  played.drowns(frames, note.middle(), rest_share)
+    and holds_throughout(note, at => played.drowns(frames, at, rest_share))
+    and (frames[note.middle()].dips.any(dip => (dip.pitch - played.pitch).abs() < max_bend_cents)
+      or is_scrap(note, played, frames))
+}
+
+fn is_scrap(note: Span, played: Played, frames: [Frame]) -> Bool {
+  note.size() <= max_scrap_frames and played.drowns(frames, note.middle(), echo_share)
+}
+
+// The note's edges may be louder, so long as they wouldn't be left as a note.
+fn holds_throughout(note: Span, is_quiet: fn(Int) -> Bool) -> Bool {
   var loud = 0
   for at in note.start..note.end {
-    if not played.drowns(frames, at, rest_share) { loud += 1 }
+    if not is_quiet(at) { loud += 1 }
   }
 
-  if loud >= spans.min_note_frames { return false }
-
-  // Any dip will do, since an echo may favor one of its note's harmonics.
-  frames[note.middle()].dips.any(dip => (dip.pitch - played.pitch).abs() < max_bend_cents)
-    or (note.size() <= max_scrap_frames and played.drowns(frames, note.middle(), scrap_share))
+  loud < spans.min_note_frames
 }

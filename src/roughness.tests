@@ -8,13 +8,13 @@ fn rough(pitch: Pitch, count: Size) -> Part { Part { pitch, count, is_rough: tru
 fn gap(count: Size) -> Part { Part { pitch: none, count } }
 
 fn Part.frame(self) -> Frame {
-  pitch = @pitch else return Frame { dips: [], power: 1.0 }
+  pitch = @pitch else return Frame { dips: [], power: 1.0, full_power: 1.0 }
   var dips: List<Dip> = [Dip { pitch, aperiodicity: 10 }]
   if @is_rough {
     dips.insert(0, Dip { pitch: pitch + 1200, aperiodicity: 190 })
   }
 
-  Frame { dips, power: 1.0 }
+  Frame { dips, power: 1.0, full_power: 1.0 }
 }
 
 // The number of frames in each note that's left.

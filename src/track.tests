@@ -1,7 +1,11 @@
 import ./yin { Aperiodicity }
 
 fn frame_of(dips: [(Pitch, Aperiodicity)]) -> Frame {
-  Frame { dips: dips.map(((pitch, aperiodicity)) => Dip { pitch, aperiodicity }), power: 1.0 }
+  Frame {
+    dips: dips.map(((pitch, aperiodicity)) => Dip { pitch, aperiodicity }),
+    power: 1.0,
+    full_power: 1.0,
+  }
 }
 
 // A clean note, which repeats just as well an octave down.
@@ -63,7 +67,9 @@ fn perfect(pitch: Pitch, count: Size) -> List<Frame> {
 
 fn noise(count: Size) -> List<Frame> { List.filled(count, frame_of([])) }
 
-fn silence(count: Size) -> List<Frame> { List.filled(count, Frame { dips: [], power: 0.0 }) }
+fn silence(count: Size) -> List<Frame> {
+  List.filled(count, Frame { dips: [], power: 0.0, full_power: 0.0 })
+}
 
 type CutPitch = Int where 6100 <= it <= 9300
 type Fall = Int where 60 <= it < 550

@@ -247,6 +247,33 @@ test "a soft quaver an octave or a twelfth up isn't taken for the ringing of the
   expect heard(player).outline() == expected
 }
 
+// Each is a note, its length and how many decibels softer it is.
+fn played_softly(notes: [(F64, Int, Int)], rate: samples.Rate = 22_050) -> Player {
+  var player = Player(rate)
+  for (note, ms, decibels) in notes { player.play_softly(note, ms, decibels) }
+  player
+}
+
+test "a sound an octave or more above a note is its echo only if it's 24 dB down" {
+  above = each(74, 81, 86)
+  (decibels, expected) = each((23, "D4 {name_of(above)} B4"), (25, "D4 B4"))
+  player = played_softly([(62.0, 200, 0), (F64(above), 130, decibels), (71.0, 200, 0)])
+  expect heard(player).outline() == expected
+}
+
+test "after a soft leap, a sound is only dropped if it's much fainter still, and soon over" {
+  (note, ms, decibels, expected) = each(
+    (62.0, 100, 16, "D4 D5 D4"),  // It's a leap back,
+    (74.0, 200, 34, "D4 D5 D5"),  // outlasts any echo of the D4,
+    (62.0, 100, 36, "D4 D5"),     // is the D4's ringing
+    (74.0, 100, 34, "D4 D5"),     // or is the D5's.
+  )
+  var player = played_softly([(62.0, 200, 0), (74.0, 100, 16)])
+  player.rest(20)
+  player.play_softly(note, ms, decibels)
+  expect heard(player).outline() == expected
+}
+
 type QuaverMs = Int where 100 <= it <= 240
 type SofterDecibels = Int where 0 <= it <= 23
 
