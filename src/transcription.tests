@@ -382,6 +382,16 @@ test "a slide that starts gently isn't taken for an open string" {
   expect result.reference == 0
 }
 
+test "a stroke with a vibrato isn't a slide because a sudden stop bends its last frames" {
+  dip = Dip { decibels: 14, fade_ms: 76, ring_ms: 19, swell_ms: 20 }
+  var player = Player()
+  player.play_shaped(315, Tone.mellow.harmonics(), at => {
+    (64.0 + 0.28 * (math.tau * at / 170.0).sin(), dip.volume(at - 100.0))
+  })
+
+  expect heard(player).notes().map(note => note.role) == [:main, :main]
+}
+
 test "a note that's held before it slides away is still a main note" {
   var player = Player()
   player.play(76.0, 200)
