@@ -246,8 +246,13 @@ fn is_slide(span: Span, pitches: [Pitch?]) -> Bool {
   early = spans.median(pitches, span.start, span.start + third)
   middle = spans.median(pitches, span.start + third, span.end - third)
   late = spans.median(pitches, span.end - third, span.end)
-  direction = (last - early).sign()
-  (last - early).abs() >= spans.min_step_cents
+
+  // A sudden stop bends the last few frames, so there they don't show how far the pitch has gone.
+  following = pitches[span.end..].first_items(spans.min_note_frames)
+  goes_on = following.count(found => found is not none) == spans.min_note_frames
+  travel = (if goes_on { last } else { late }) - early
+  direction = travel.sign()
+  travel.abs() >= spans.min_step_cents
     and direction * (middle - early) >= min_start_cents
     and direction * (late - middle) >= min_slide_cents
 }
