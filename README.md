@@ -80,8 +80,11 @@ Frames and notes:
 - The search finds the cheapest path, by the program's own costs.
 - A pitch that's plain for 60 ms is followed, in all but its first and last 25 ms, whatever is on
   either side. Plain means that it's both the highest clear pitch and the search's favorite in each
-  frame, and moves under 10 cents a frame. After 75 ms there's a note there, unless the sound is
-  hushed: it dips as at a change of bow, or is 15 dB quieter than in the half second before.
+  frame, and moves under 10 cents a frame. After 75 ms there's a note there, however soft it is,
+  unless a frame in its middle 25 ms is hushed.
+- A hushed frame is one of these. A change of bow is a dip in loudness inside one note. Ringing or
+  echo is over within a quarter of a second of an earlier note, and is 15 dB quieter at that note's
+  own pitch, or 24 dB quieter at a harmonic, or 24 dB quieter and under 70 ms.
 - The frames that are taken from the path and given their own pitch are exactly those of a cut: 10
   to 65 ms, leading straight into the path's next note, 60 to 549 cents below.
 - A tracked frame loses its pitch before notes are made only where it's hushed, or if the path held
@@ -115,7 +118,7 @@ Printing:
   more, their slurred steps are 80 cents or more, and the louder echo's rests aren't checked.
 - **Where notes are parted:** at steps, changes of bow, rough patches and slides.
 - **Which long notes are slides,** on drawn slides of four shapes.
-- **That a note's ringing is left out,** and that soft playing isn't.
+- **That a note's ringing is left out,** and that soft playing is listed at the right pitch.
 - **Reading the samples and the options, and the rest of the printing:** the columns, the hertz, the
   reference's line, the last table and `--frames`. Drawn reports are read back from their text.
 

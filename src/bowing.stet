@@ -16,14 +16,21 @@ const quick_ratio = 4.0
 const slow_frames = 100
 const slow_ratio = 16.0
 
+// The frame is at a dip in loudness inside one note, at least 25 ms from its ends.
+pub spec fn is_bow_change(at: Int, all: [Span], frames: [Frame]) -> Bool {
+  any note in all {
+    note.pitch is not none and note.start + 5 <= at < note.end - 5 and is_lull(at, note, frames)
+  }
+}
+
 // The frame is 6 dB quieter than those that are 25 ms before and after it, or it's the quietest
-// between two that are 12 dB louder and within half a second of it.
-pub spec fn is_lull(frames: [Frame], at: Int) -> Bool {
-  if not (5 <= at < frames.size - 5) { return false }
+// between two of the note's frames that are 12 dB louder and within half a second of it.
+spec fn is_lull(at: Int, note: Span, frames: [Frame]) -> Bool {
+  if not (5 <= at < note.end - 5 and note.end <= frames.size) { return false }
   power = frames[at].power
   min(frames[at - 5].power, frames[at + 5].power) >= 4.0 * power
-    or any before in max(at - 100, 0)..at {
-      any after in at + 1..min(at + 101, frames.size) {
+    or any before in max(at - 100, note.start)..at {
+      any after in at + 1..min(at + 101, note.end) {
         frames[before].power >= 16.0 * power
           and frames[after].power >= 16.0 * power
           and every between in before..after { frames[between].power >= power }
@@ -37,15 +44,28 @@ pub fn part_repeated_notes(pitches: [Pitch?], frames: [Frame]) -> List<Pitch?> {
 
   claim result.size == pitches.size
   claim every at, found in result {
-    found == pitches[at] or (found is none and is_lull(frames, at))
+    found == pitches[at] or (found is none and is_bow_change(at, spans.divide(pitches), frames))
   }
 
   // The dip has to be inside one note. A tap is also quieter than the notes around it, and has no
   // frame to spare.
   var parted = copy pitches
-  for note in spans.divide(pitches).filter(span => span.pitch is not none) {
+  all = spans.divide(pitches)
+  for note in all.filter(span => span.pitch is not none) {
+    invariant every done, found in parted {
+      found == pitches[done] or (found is none and is_bow_change(done, all, frames))
+    }
+
     for at in note.start + quick_frames..note.end - quick_frames {
-      if is_quick_change(frames, at) or is_slow_change(frames, note, at) { parted[at] = none }
+      invariant every done, found in parted {
+        found == pitches[done] or (found is none and is_bow_change(done, all, frames))
+      }
+
+      if is_quick_change(frames, at) or is_slow_change(frames, note, at) {
+        prove is_lull(at, note, frames)
+        prove is_bow_change(at, all, frames)
+        parted[at] = none
+      }
     }
   }
 

@@ -37,8 +37,11 @@ spec fn is_plain_note(frames: [Frame], start: Int) -> Bool {
     and every at in start + 5..start + 10 { not is_hushed(frames, at) }
 }
 
+// The frame is a change of bow, or a note's ringing or echo.
 spec fn is_hushed(frames: [Frame], at: Int) -> Bool {
-  bowing.is_lull(frames, at) or ringing.is_faint(frames, at)
+  tracked = track.follow(frames)
+  bowing.is_bow_change(at, spans.divide(tracked), frames)
+    or ringing.is_in_ringing(at, spans.divide(bowing.part_repeated_notes(tracked, frames)), frames)
 }
 
 spec fn are_in_tune(events: [Event], fiddle: Int) -> Bool {

@@ -254,6 +254,20 @@ fn played_softly(notes: [(F64, Int, Int)], rate: samples.Rate = 22_050) -> Playe
   player
 }
 
+test "a soft quaver that isn't a harmonic of the note before it is no echo, even 24 dB down" {
+  weak_fundamental: List<F64> = [0.2, 1.0, 0.35, 0.4, 0.15]
+  (note, harmonics, expected) = each(
+    (64.0, sounds.bowed, "E5 E4 B4"),
+    (64.0, weak_fundamental, "E5 E4 B4"),
+    (57.0, sounds.bowed, "E5 A3 B4"),
+    (91.8, sounds.bowed, "E5 G#6 B4"),  // It repeats at E4, as the E5 does.
+  )
+  var player = played([(76.0, 200)], 8000)
+  player.play_softly(note, 130, each(20, 28), harmonics)
+  player.play(71.0, 200)
+  expect heard(player).outline() == expected
+}
+
 test "a sound an octave or more above a note is its echo only if it's 24 dB down" {
   above = each(74, 81, 86)
   (decibels, expected) = each((23, "D4 {name_of(above)} B4"), (25, "D4 B4"))
