@@ -112,6 +112,48 @@ test "a faint buzz in a pause isn't a note, but soft playing is" {
   expect heard(player).outline() == "A4 B4"
 }
 
+// A hum of this volume is 30 dB quieter than `play`.
+const hum_volume = 0.044
+
+// Each note's name, its start and end in milliseconds, and its cents.
+fn Transcription.timed(self) -> List<Text> {
+  @events.filter_map(event => event.note.map(note => {
+    "{note.tuning.name()} {5 * event.start}-{5 * event.end} {note.tuning.cents}"
+  }))
+}
+
+test "hum in the pauses isn't a note, and doesn't make a true player flat" {
+  var player = Player(8000)
+  player.rest(1300)
+  player.play(74.0, 200)
+  player.play(78.0, 200)
+  player.rest(250)
+  player.play(79.0, 200)
+  player.add_hum(100.0, 0.8 * hum_volume)
+  player.add_hum(200.0, 0.6 * hum_volume)
+  result = heard(player)
+  expect result.timed() == ["D5 1300-1495 0", "F#5 1505-1700 0", "G5 1950-2145 0"]
+  expect result.reference == 0
+}
+
+test "a real note at the hum's pitch is kept, though the hum follows straight on" {
+  var player = played([(71.0, 200), (62.0, 200), (55.0, 250)], 8000)
+  player.rest(1300)
+  player.add_hum(200.0, hum_volume)
+  result = heard(player)
+  expect result.timed() == ["B4 0-195 0", "D4 205-395 0", "G3 405-645 0"]
+  expect result.reference == 0
+}
+
+test "a soft note isn't hum if it's too loud, too brief or too high" {
+  (soft, expected): (List<(F64, Int, Int)>, Str) =
+    each(([(57.0, 1200, 14)], "D5 A3"), ([(55.0, 400, 26), (64.0, 1200, 26)], "D5 G3 E4"))
+  var player = played([(74.0, 300)], 8000)
+  player.rest(100)
+  player.append(played_softly(soft, 8000))
+  expect heard(player).outline() == expected
+}
+
 // Plays one bow stroke, which swells from a third of its volume and fades back to that.
 fn Player.stroke(edit self, note: F64, ms: Int) {
   @play_shaped(ms, sounds.bowed, at => (note, min(0.3 + min(at, F64(ms) - at) / 40.0, 1.0)))
