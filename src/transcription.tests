@@ -688,6 +688,24 @@ test "any tune is written down as it was played, through a faint echo" (
   expect_tune(heard(player), tune)
 }
 
+type HumHertz = Int where 165 <= it <= 250
+type HumVolume = Int where 10 <= it <= 35  // In thousandths, so it's 30 to 43 dB down.
+type PauseMs = Int where 1050 <= it <= 1300
+
+test "any tune is written down as it was played, over a hum that's heard in a pause" (
+  tune: Tune,
+  hertz: HumHertz,
+  volume: HumVolume,
+  before_ms: PauseMs?,
+) {
+  var player = Player(tune.recorder.rate)
+  player.rest(before_ms else 0)
+  player.append(tune.played())
+  player.rest(if before_ms is none { 1100 } else { 0 })
+  player.add_hum(F64(hertz), F64(volume) / 1000.0)
+  expect_tune(heard(player), tune)
+}
+
 // In a rest a strong echo is all that sounds, so it may be listed. This leaves that out.
 fn heard_while_playing(player: Player, tune: Tune) -> Transcription {
   var result = heard(player)
