@@ -14,8 +14,6 @@
   out, unless `--reference` is given. Favoring 440 Hz would misname a fiddle that really is so high.
 - **Is a weak G3 a G4?** It's listed so if its odd harmonics have under about 8% of its power, which
   may happen on a real G string. Naming it G3 would let an echo drag other notes down an octave.
-- **Is a steady whine in a pause a note?** It is if it's within 40 dB of the playing. One at 200 Hz
-  passes for the open G, and a long one then sets the reference 35 cents sharp.
 - **What's a clear repetition?** It's taken to be a YIN normalized difference of at most 0.2.
 - **When does a cut lead straight into a note?** It's taken to be within 15 ms, with no drop of
   15 dB between them. So a rest of 15 ms or more parts them, and one of 10 ms may not. A cut is
@@ -50,6 +48,13 @@
   of four columns or more can't be told from a wrapped list, and is read as one channel.
 - The lowest pitch that's looked for is 160 Hz, a little under E3.
 - A sound that's 40 dB quieter than the loud playing is unpitched, even if it repeats.
+- A sound is faint if it's at least 20 dB quieter than the loud playing. A hum is a second or more
+  of one note below C4 that's faint all that time, and a recording may have several. Anywhere in
+  that recording, a faint sound within a semitone of a hum is unpitched, though `--frames` shows it.
+- A hum's pitch is its median, and so is a faint sound's. So a soft note with a vibrato is kept or
+  dropped whole. A louder note loses only the frames in which it's faint.
+- An unpitched frame or a change of bow ends a hum, as it does a note. Wavering across the 40 dB
+  limit doesn't, since a hum is looked for down to 43 dB.
 - The last frame counts in full, so the listing may end up to 5 ms after the recording.
 - A pitch has to last 15 ms to be a note. Anything briefer is listed as unpitched, though `--frames`
   shows its pitch.

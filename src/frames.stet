@@ -18,11 +18,19 @@ const rounding_share = 1e-9
 // 40 dB. What's this much quieter than the playing is the room or the recorder.
 const background_share = 1e-4
 
+// 43 dB. A steady hum that's near that limit wavers across it, but by less than this.
+const lost_share = 5e-5
+
+// 20 dB. What's this much quieter than the playing may be hum.
+const faint_share = 0.01
+
 // The powers are mean squares, on the samples' own scale.
 pub data Frame {
   dips: List<Dip>,
   power: F64,       // After the filter, which can favor a low note over a high one by 8 dB.
   full_power: F64,  // Before the filter, so it has any rumble too.
+  is_faint: Bool = false,
+  lost_pitch: Pitch? = none,  // Its highest clear pitch, if it's only just in the background.
 }
 
 pub fn Frame.has_clear_dip(self) -> Bool { @dips.any(dip => dip.is_clear()) }
@@ -42,19 +50,26 @@ pub fn analyze(recording: Recording) -> List<Frame> {
 
   count = (recording.samples.size * frames_per_second).ceil_div(recording.rate)
   var all = parallel.filled_by(count, index => analyze_frame(recording, index))
-  forget_background(edit all)
+  compare_with_playing(edit all)
   all
 }
 
 // YIN ignores loudness, so in a pause it would follow a faint buzz or a string's last ringing.
-fn forget_background(edit all: [Frame]) {
+fn compare_with_playing(edit all: [Frame]) {
   powers = all.filter_map(frame => if frame.has_clear_dip() { frame.power } else { none }).sorted()
   if powers.is_empty() { return }
 
   // This is near the loudest, but isn't set by one bump of the microphone.
   playing = powers[powers.size * 95 / 100]
   for edit frame in all {
-    if frame.power < background_share * playing { frame.dips.clear() }
+    frame.is_faint = frame.power <= faint_share * playing
+    if frame.power < background_share * playing {
+      if frame.power >= lost_share * playing {
+        frame.lost_pitch = frame.dips.first_where(dip => dip.is_clear())?.pitch
+      }
+
+      frame.dips.clear()
+    }
   }
 }
 

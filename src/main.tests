@@ -97,6 +97,17 @@ test "--frames shows a cut's own pitch, an octave above the note before it" with
   })
 }
 
+test "--frames shows the pitch of a hum that's left out of the report" with scenarios {
+  var player = Player(8000)
+  player.rest(1100)
+  player.play(74.0, 200)
+  player.add_hum(200.0, 0.044)
+  with_tool(() => {
+    expect run_command("-r 8000 --frames", input: player.text()).stdout.contains("0.500\t200.0\n")
+    expect not run_command("-r 8000", input: player.text()).stdout.contains("G3")
+  })
+}
+
 // Runs the tool, and expects a listing that covers the recording to the end of its last frame.
 fn listing_of(recording: Recording, options: Str) -> Listing {
   result = run_command(

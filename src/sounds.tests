@@ -46,8 +46,9 @@ pub fn Player.hiss(edit self, ms: Int, seed: Int = 1) {
 }
 
 // Adds a sine wave to all that has been played.
-pub fn Player.add_hum(edit self, hertz: F64, volume: F64) {
+pub fn Player.add_hum(edit self, hertz: F64, volume: F64, only_in_rests: Bool = false) {
   for at in 0..@samples.size {
+    if only_in_rests and @samples[at] != 0.0 { continue }
     @samples[at] += F32(volume * (tau * hertz * F64(at) / F64(@rate)).sin())
   }
 }

@@ -1,6 +1,7 @@
 // Turns a recording's frames into named main notes and ornaments.
 import ./bowing
 import ./frames { Frame, frame_ms }
+import ./hum
 import ./pitch { Pitch }
 import ./ringing
 import ./roughness
@@ -37,11 +38,16 @@ spec fn is_plain_note(frames: [Frame], start: Int) -> Bool {
     and every at in start + 5..start + 10 { not is_hushed(frames, at) }
 }
 
-// The frame is a change of bow, or a note's ringing or echo.
+// The frame is a change of bow, a note's ringing or echo, or hum.
 spec fn is_hushed(frames: [Frame], at: Int) -> Bool {
-  tracked = track.follow(frames)
-  bowing.is_bow_change(at, spans.divide(tracked), frames)
-    or ringing.is_in_ringing(at, spans.divide(bowing.part_repeated_notes(tracked, frames)), frames)
+  bowing.is_bow_change(at, spans.divide(track.follow(frames)), frames)
+    or ringing.is_in_ringing(at, spans.divide(stroke_pitches(frames)), frames)
+    or is_hum(frames, at)
+}
+
+spec fn is_hum(frames: [Frame], at: Int) -> Bool {
+  parted = bowing.part_repeated_notes(track.follow(frames), frames)
+  hum.is_in_hum(at, hum.faint_sounds(parted, frames))
 }
 
 spec fn are_in_tune(events: [Event], fiddle: Int) -> Bool {
@@ -60,6 +66,13 @@ pub fn transcribe(frames: [Frame], settings: Settings) -> Transcription {
   claim every event in result.events {
     if event.note is not none {
       every frame in event.start..event.end { frames[frame].repeats_clearly() }
+    }
+  }
+
+  // No note takes in a frame of hum.
+  claim every event in result.events {
+    if event.note is not none {
+      every frame in event.start..event.end { not is_hum(frames, frame) }
     }
   }
 
@@ -162,11 +175,15 @@ pub fn transcribe(frames: [Frame], settings: Settings) -> Transcription {
   Transcription { reference, events }
 }
 
-// The pitches that the notes are made of: those tracked, less bow changes, ringing and roughness.
+// The pitches that the notes are made of: the strokes', less ringing and roughness.
 fn note_pitches(frames: [Frame]) -> List<Pitch?> {
   claim result.size == frames.size
   claim every at, chosen in result {
     if chosen is some(found) { frames[at].repeats_clearly_at(found) }
+  }
+
+  claim every at, found in result {
+    if is_hum(frames, at) { found is none }
   }
 
   // A tracked frame keeps its pitch, unless it's hushed or the path held it off its own.
@@ -180,8 +197,8 @@ fn note_pitches(frames: [Frame]) -> List<Pitch?> {
     if is_plain_note(frames, start) { spans.is_steady(result, start + 5, start + 10) }
   }
 
-  parted = bowing.part_repeated_notes(track.follow(frames), frames)
-  pitches = roughness.drop_patches(ringing.drop_faint_repeats(parted, frames), frames)
+  strokes = stroke_pitches(frames)
+  pitches = roughness.drop_patches(ringing.drop_faint_repeats(strokes, frames), frames)
   prove every start in 0..frames.size {
     if is_plain_note(frames, start) { spans.is_steady(pitches, start + 5, start + 10) }
   } by {
@@ -191,6 +208,12 @@ fn note_pitches(frames: [Frame]) -> List<Pitch?> {
   }
 
   pitches
+}
+
+// The tracked pitches, less bow changes and hum. Soft strokes of one note don't add up to a hum.
+fn stroke_pitches(frames: [Frame]) -> List<Pitch?> {
+  parted = bowing.part_repeated_notes(track.follow(frames), frames)
+  hum.drop(parted, hum.find(parted, frames))
 }
 
 proof fn small_moves_are_steady(pitches: [Pitch?], start: Int) {

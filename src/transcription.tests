@@ -154,6 +154,39 @@ test "a soft note isn't hum if it's too loud, too brief or too high" {
   expect heard(player).outline() == expected
 }
 
+test "a long, low note is taken for hum once it's 20 dB quieter than the loud playing" {
+  (decibels, expected) = each((19, "A3 A3"), (21, "A3"))
+  var player = played([(57.0, 300)], 8000)
+  player.rest(100)
+  player.play_softly(57.0, 1100, decibels)
+  expect heard(player).outline() == expected
+}
+
+test "soft strokes of one low note don't add up to a hum" {
+  var player = played([(74.0, 300)], 8000)
+  for _ in 0..4 {
+    player.play_shaped(300, sounds.bowed, at => {
+      (57.0, 0.06 * min(0.3 + min(at, 300.0 - at) / 40.0, 1.0))
+    })
+  }
+
+  expect heard(player).outline() == "D5 A3 A3 A3 A3"
+}
+
+test "a hum that wavers across the 40 dB limit isn't listed in scraps" {
+  var player = played([(74.0, 300)], 8000)
+  player.play_shaped(1100, [1.0], at => (55.35, 0.014 + 0.002 * (math.tau * at / 200.0).sin()))
+  expect heard(player).outline() == "D5"
+}
+
+test "a soft note is kept if the only hum is far under the 40 dB limit" {
+  var player = played([(74.0, 300)], 8000)
+  player.play_softly(55.0, 400, 26)
+  player.rest(1100)
+  player.add_hum(200.0, 0.003)
+  expect heard(player).outline() == "D5 G3"
+}
+
 // Plays one bow stroke, which swells from a third of its volume and fades back to that.
 fn Player.stroke(edit self, note: F64, ms: Int) {
   @play_shaped(ms, sounds.bowed, at => (note, min(0.3 + min(at, F64(ms) - at) / 40.0, 1.0)))
@@ -702,8 +735,14 @@ test "any tune is written down as it was played, over a hum that's heard in a pa
   player.rest(before_ms else 0)
   player.append(tune.played())
   player.rest(if before_ms is none { 1100 } else { 0 })
+
+  var in_rests = copy player
+  in_rests.add_hum(F64(hertz), F64(volume) / 1000.0, only_in_rests: true)
+  expect_tune(heard(in_rests), tune)
+
+  // Under a low note, a hum beats with it and really does bend its pitch, by up to about 7 cents.
   player.add_hum(F64(hertz), F64(volume) / 1000.0)
-  expect_tune(heard(player), tune)
+  expect heard(player).outline() == tune.outline()
 }
 
 // In a rest a strong echo is all that sounds, so it may be listed. This leaves that out.

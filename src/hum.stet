@@ -1,0 +1,77 @@
+// Keeps an old tape's hum from being listed as a note, or from moving the reference.
+//
+// Sound can't always tell hum from soft playing. But a hum shows itself in a long pause, and its
+// pitch then gives it away in the short rests too.
+import ./frames { Frame }
+import ./pitch { Pitch, semitone }
+import ./spans { Span }
+
+// A second.
+const min_hum_frames = 200
+
+// From here on, a pitch is nearer to C4 than to B3.
+const pitch_limit = 6000 - semitone / 2
+
+// The rule, in numbers of its own. The frame is in a faint sound that's within a semitone of a hum,
+// which is a faint sound below C4 that lasts for a second.
+pub spec fn is_in_hum(at: Int, faint: [Span]) -> Bool {
+  any sound in faint {
+    sound.start <= at < sound.end and sound.pitch is some(heard) and any long in faint {
+      long.pitch is some(hum)
+        and hum < 5950
+        and long.end - long.start >= 200
+        and (heard - hum).abs() <= 100
+    }
+  }
+}
+
+pub spec fn are_in(at: Int, sounds: [Span]) -> Bool {
+  any sound in sounds { sound.start <= at < sound.end }
+}
+
+// Divides just the faint frames into notes, however brief. So a loud note is no part of the hum
+// that follows straight on, and a hum that the 40 dB limit breaks up is still one note.
+pub fn faint_sounds(pitches: [Pitch?], frames: [Frame]) -> List<Span> {
+  require pitches.size == frames.size
+
+  faint = List.filled_by(frames.size, at => {
+    if frames[at].is_faint { pitches[at] else frames[at].lost_pitch } else { none }
+  })
+
+  spans.divide(faint, 1)
+}
+
+// Returns the stretches that are hum, in order.
+pub fn find(pitches: [Pitch?], frames: [Frame]) -> List<Span> {
+  claim every at in 0..frames.size {
+    are_in(at, result) == is_in_hum(at, faint_sounds(pitches, frames))
+  }
+
+  // However long or low a note is, none of it is hum while it's loud.
+  claim every at, frame in frames {
+    if are_in(at, result) { frame.is_faint }
+  }
+
+  faint = faint_sounds(pitches, frames)
+  hums = faint
+    .filter(sound => sound.size() >= min_hum_frames)
+    .filter_map(sound => sound.pitch)
+    .filter(hum => hum < pitch_limit)
+  faint.filter(sound => {
+    sound.pitch is some(heard) and hums.any(hum => (heard - hum).abs() <= semitone)
+  })
+}
+
+pub fn drop(pitches: [Pitch?], stretches: [Span]) -> List<Pitch?> {
+  claim result.size == pitches.size
+  claim every at, found in result {
+    found == if are_in(at, stretches) { none } else { pitches[at] }
+  }
+
+  var kept = copy pitches
+  for stretch in stretches {
+    for at in stretch.start..stretch.end { kept[at] = none }
+  }
+
+  kept
+}
