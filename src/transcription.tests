@@ -187,6 +187,21 @@ test "a soft note is kept if the only hum is far under the 40 dB limit" {
   expect heard(player).outline() == "D5 G3"
 }
 
+// The outline of a phrase that has a long pause before it and a short one after, over a hum.
+fn outline_over_hum(phrase: [(F64, Int)], hertz: F64) -> Text {
+  var player = Player(8000)
+  player.rest(1100)
+  player.append(played(phrase, 8000))
+  player.rest(100)
+  player.add_hum(hertz, hum_volume)
+  heard(player).outline()
+}
+
+test "a brief note beside a pause isn't put in the hum's octave" {
+  (brief, main, expected) = each((67.0, 72.0, "(G4) C5 (G4)"), (74.0, 81.0, "(D5) A5 (D5)"))
+  expect outline_over_hum([(brief, 30), (main, 200), (brief, 30)], 200.0) == expected
+}
+
 // Plays one bow stroke, which swells from a third of its volume and fades back to that.
 fn Player.stroke(edit self, note: F64, ms: Int) {
   @play_shaped(ms, sounds.bowed, at => (note, min(0.3 + min(at, F64(ms) - at) / 40.0, 1.0)))
