@@ -202,6 +202,21 @@ test "a brief note beside a pause isn't put in the hum's octave" {
   expect outline_over_hum([(brief, 30), (main, 200), (brief, 30)], 200.0) == expected
 }
 
+type HumNote = Int where 53 <= it <= 59
+type Step = Int where 1 <= it <= 7
+
+test "a brief note at any harmonic of a hum is listed, at either end of a phrase" (
+  hum_note: HumNote,
+  rise: Step,
+  ms: tunes.OrnamentMs,
+) {
+  for brief in [hum_note + 12, hum_note + 19, hum_note + 24] {
+    phrase = [(F64(brief), ms), (F64(brief + rise), 150), (F64(brief), ms)]
+    expect outline_over_hum(phrase, sounds.hertz_of(F64(hum_note)))
+      == "({name_of(brief)}) {name_of(brief + rise)} ({name_of(brief)})"
+  }
+}
+
 // Plays one bow stroke, which swells from a third of its volume and fades back to that.
 fn Player.stroke(edit self, note: F64, ms: Int) {
   @play_shaped(ms, sounds.bowed, at => (note, min(0.3 + min(at, F64(ms) - at) / 40.0, 1.0)))
