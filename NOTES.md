@@ -66,7 +66,8 @@
 - A vibrato that swings 60 cents or more each way is listed as a run of notes.
 - A jump of an octave, a twelfth or two octaves and back is taken for roughness within those limits,
   even if it was played on purpose.
-- The search starts afresh after a rest, which is a gap that's 15 dB quieter or over 55 ms long.
+- The search starts afresh after a rest, which is hum, or a gap that's 15 dB quieter or over 55 ms
+  long. `--frames` is made before any hum is known, so it can show a brief note at the hum's pitch.
 - A cut's fall is taken to the nearest semitone, so it's from 60 to 549 cents.
 - A cut's pitch is the highest at which it repeats clearly. So a low note whose fundamental is very
   weak can seem to end in one.

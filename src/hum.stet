@@ -53,13 +53,17 @@ pub fn find(pitches: [Pitch?], frames: [Frame]) -> List<Span> {
   }
 
   faint = faint_sounds(pitches, frames)
-  hums = faint
-    .filter(sound => sound.size() >= min_hum_frames)
-    .filter_map(sound => sound.pitch)
-    .filter(hum => hum < pitch_limit)
-  faint.filter(sound => {
-    sound.pitch is some(heard) and hums.any(hum => (heard - hum).abs() <= semitone)
-  })
+  hums = faint.filter(is_hum)
+  faint.filter(sound => hums.any(hum => are_near(sound, hum)))
+}
+
+fn is_hum(faint: Span) -> Bool {
+  faint.size() >= min_hum_frames and faint.pitch is some(found) and found < pitch_limit
+}
+
+fn are_near(a: Span, b: Span) -> Bool {
+  (some(first), some(second)) = (a.pitch, b.pitch) else return false
+  (first - second).abs() <= semitone
 }
 
 pub fn drop(pitches: [Pitch?], stretches: [Span]) -> List<Pitch?> {

@@ -9,7 +9,7 @@ part proofs/track, proofs/leaps
 import ./cuts
 import ./frames { Frame }
 import ./pitch { Pitch, semitone }
-import ./spans
+import ./spans { Span }
 import ./yin { Dip }
 
 // The favorite is the deepest dip, or a harmonic of it that's within this much. While the last note
@@ -78,7 +78,8 @@ pub spec fn is_amid_plain(frames: [Frame], at: Int) -> Bool {
   hold_plainly(frames, at - 5, at + 7) or hold_plainly(frames, at - 6, at + 6)
 }
 
-pub fn follow(frames: [Frame]) -> List<Pitch?> {
+// `hum` has the stretches that are known to be hum, in order. They count as rests.
+pub fn follow(frames: [Frame], hum: [Span] = []) -> List<Pitch?> {
   claim result.size == frames.size
 
   // A frame only gets a pitch at which that very frame repeats clearly.
@@ -93,7 +94,7 @@ pub fn follow(frames: [Frame]) -> List<Pitch?> {
 
   // Each frame of a cut has its own pitch, whatever the path made of it. The rest are on the path.
   spec own_spans = spans.divide(frames.map(own_pitch), 2)
-  spec path = path_pitches(frames)
+  spec path = path_pitches(frames, hum)
   claim every at, found in result {
     found
       == if cuts.is_in_cut(at, own_spans, spans.divide(path), frames) {
@@ -103,10 +104,10 @@ pub fn follow(frames: [Frame]) -> List<Pitch?> {
       }
   }
 
-  cuts.restore(path_pitches(frames), frames.map(own_pitch), frames)
+  cuts.restore(path_pitches(frames, hum), frames.map(own_pitch), frames)
 }
 
-fn path_pitches(frames: [Frame]) -> List<Pitch?> {
+fn path_pitches(frames: [Frame], hum: [Span]) -> List<Pitch?> {
   claim result.size == frames.size
   claim every at, chosen in result {
     if chosen is some(found) { frames[at].repeats_clearly_at(found) }
@@ -119,7 +120,7 @@ fn path_pitches(frames: [Frame]) -> List<Pitch?> {
   // The path steps straight over the other frames, so it remembers its octave across a scratch.
   repeating = List.filled_by(frames.size, at => at).filter(at => frames[at].has_clear_dip())
   proof repeating_frames_are_in_order(frames, frames.size, repeating)
-  trellis = repeating.map(at => choices(frames[at], is_after_rest(frames, at)))
+  trellis = repeating.map(at => choices(frames[at], is_after_rest(frames, at, hum)))
   path = cheapest_path(trellis)
   var pitches: List<Pitch?> = List.filled(frames.size, none)
   for step, at in repeating {
@@ -163,10 +164,15 @@ fn clear_pitch(frame: Frame, choice: Int) -> Pitch? {
   if dip.is_clear() { dip.pitch } else { none }
 }
 
-// Whether the gap since the last frame that repeated is too long or too quiet for a scratch.
-fn is_after_rest(frames: [Frame], at: Int) -> Bool {
-  recent = frames[max(at - max_scratch_frames - 1, 0)..at]
+// Whether the gap since the last frame that repeated is too long or too quiet for a scratch, or
+// there's hum anywhere from that frame to this one.
+fn is_after_rest(frames: [Frame], at: Int, hum: [Span]) -> Bool {
+  first = max(at - max_scratch_frames - 1, 0)
+  recent = frames[first..at]
   last = recent.find_last_where(frame => frame.has_clear_dip()) else return true
+  next_hum = hum.get(hum.partition_point(stretch => stretch.end <= first + last))
+  if next_hum is some(stretch) and stretch.start <= at { return true }
+
   playing = min(recent[last].power, frames[at].power)
   recent[last + 1..].any(frame => frame.power < cuts.rest_share * playing)
 }

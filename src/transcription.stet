@@ -40,7 +40,7 @@ spec fn is_plain_note(frames: [Frame], start: Int) -> Bool {
 
 // The frame is a change of bow, a note's ringing or echo, or hum.
 spec fn is_hushed(frames: [Frame], at: Int) -> Bool {
-  bowing.is_bow_change(at, spans.divide(track.follow(frames)), frames)
+  bowing.is_bow_change(at, spans.divide(tracked_pitches(frames)), frames)
     or ringing.is_in_ringing(at, spans.divide(stroke_pitches(frames)), frames)
     or is_hum(frames, at)
 }
@@ -48,6 +48,11 @@ spec fn is_hushed(frames: [Frame], at: Int) -> Bool {
 spec fn is_hum(frames: [Frame], at: Int) -> Bool {
   parted = bowing.part_repeated_notes(track.follow(frames), frames)
   hum.is_in_hum(at, hum.faint_sounds(parted, frames))
+}
+
+// What the search finds, once it knows where any hum is.
+spec fn tracked_pitches(frames: [Frame]) -> [Pitch?] {
+  track.follow(frames, hum.find(bowing.part_repeated_notes(track.follow(frames), frames), frames))
 }
 
 spec fn are_in_tune(events: [Event], fiddle: Int) -> Bool {
@@ -187,7 +192,7 @@ fn note_pitches(frames: [Frame]) -> List<Pitch?> {
   }
 
   // A tracked frame keeps its pitch, unless it's hushed or the path held it off its own.
-  spec tracked = track.follow(frames)
+  spec tracked = tracked_pitches(frames)
   claim every at, found in result {
     found == tracked[at]
       or (found is none and (is_hushed(frames, at) or tracked[at] != track.own_pitch(frames[at])))
@@ -203,6 +208,7 @@ fn note_pitches(frames: [Frame]) -> List<Pitch?> {
     if is_plain_note(frames, start) { spans.is_steady(pitches, start + 5, start + 10) }
   } by {
     prove every at in start + 5..start + 10 { track.is_amid_plain(frames, at) }
+    prove every at in start + 5..start + 10 { pitches[at] == track.plain_pitch(frames[at]) }
 
     small_moves_are_steady(pitches, start + 5)
   }
@@ -212,8 +218,24 @@ fn note_pitches(frames: [Frame]) -> List<Pitch?> {
 
 // The tracked pitches, less bow changes and hum. Soft strokes of one note don't add up to a hum.
 fn stroke_pitches(frames: [Frame]) -> List<Pitch?> {
+  claim result.size == frames.size
+
+  spec tracked = tracked_pitches(frames)
+  claim every at, found in result {
+    if is_hum(frames, at) {
+      found is none
+    } else {
+      found == tracked[at]
+        or (found is none and bowing.is_bow_change(at, spans.divide(tracked), frames))
+    }
+  }
+
   parted = bowing.part_repeated_notes(track.follow(frames), frames)
-  hum.drop(parted, hum.find(parted, frames))
+  stretches = hum.find(parted, frames)
+  if stretches.is_empty() { return parted }
+
+  // The search took the hum for a note, which a brief one beside it could be a slip from.
+  hum.drop(bowing.part_repeated_notes(track.follow(frames, stretches), frames), stretches)
 }
 
 proof fn small_moves_are_steady(pitches: [Pitch?], start: Int) {
