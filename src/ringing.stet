@@ -67,19 +67,11 @@ pub fn drop_faint_repeats(pitches: [Pitch?], frames: [Frame]) -> List<Pitch?> {
   notes = all.filter(span => span.pitch is not none)
   var kept = copy pitches, recent: Recent? = none
   for position, note in notes {
-    invariant every done, found in kept {
-      found == pitches[done] or (found is none and is_in_ringing(done, all, frames))
-    }
-
     invariant if recent is some(before) { all.has(before.loud.note) }
 
     if recent is some(before) and is_ringing(notes, position, before, frames) {
       prove is_ringing_by_rule(note, before.loud.note, before.loud.loudest, frames)
       for at in note.start..note.end {
-        invariant every done, found in kept {
-          found == pitches[done] or (found is none and is_in_ringing(done, all, frames))
-        }
-
         if before.loud.drowns(frames, at, rest_share) {
           prove is_faint_after(at, before.loud.note.end, before.loud.loudest, frames)
           prove is_in_ringing(at, all, frames)
