@@ -34,6 +34,15 @@ test "$(grep -c ornament out)" = 990
 test "$(grep -c ' main  ' out)" = 2640
 expect_text out '600.600  unpitched'
 
+# A reel of 33 seconds with 8 seconds of pause at each end, over a hum at 100 and 200 Hz.
+pause() { awk 'BEGIN { for (n = 0; n < 8 * 44100; n++) print 0 }'; }
+{ pause; python3 "$demo/phrase.py" 18; pause; } \
+  | awk '{ turn = 6.2831853 * NR / 441; print $1 + 250 * (sin(turn) + sin(2 * turn)) }' > hum.txt
+expect_exit 0 "$PROGRAM" --rate 44100 hum.txt
+expect_text out 'A4 = 436.0 Hz'
+test "$(grep -c ornament out)" = 54
+test "$(grep -c ' main  ' out)" = 144
+
 expect_exit 2 "$PROGRAM" --rate 8000 missing
 expect_text err 'no such file or folder'
 
