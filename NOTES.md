@@ -1,73 +1,75 @@
 # Notes
 
 ## Open questions
-- **What does a list of samples look like?** SPEC.md doesn't say. It's taken to be one channel of
-  numbers in a text file. Such a list doesn't hold its sample rate, and a wrong guess would misname
-  every note, so `--rate` has no default.
-- **How brief is an ornament?** A note under 70 ms is taken to be one, since a reel's quavers last
-  100 ms or more.
-- **Is a fiddle that's tuned a semitone up playing in D or in E flat?** The sound can't tell us. The
-  reference is looked for within a quarter tone of A = 440 Hz, so notes are named as they sound,
-  unless `--reference` says otherwise.
-- **Is a flat F an open E?** At A = 432 Hz, an F5 that's played 20 cents flat is also the open E of
-  a fiddle at 452 Hz. If such notes outweigh the open strings, the whole tune is named a semitone
-  out, unless `--reference` is given. Favoring 440 Hz would misname a fiddle that really is so high.
-- **Is a weak G3 a G4?** It's listed so if its odd harmonics have under about 8% of its power, which
-  may happen on a real G string. Naming it G3 would let an echo drag other notes down an octave.
-- **What's a clear repetition?** It's taken to be a YIN normalized difference of at most 0.2.
-- **When does a cut lead straight into a note?** It's taken to be within 15 ms, with no drop of
-  15 dB between them. So a rest of 15 ms or more parts them, and one of 10 ms may not. A cut is
-  brief if it's under 70 ms, whatever `--ornament-ms` says.
-- **How long and how strong is a moment's roughness?** It's taken to be up to about 55 ms in a
-  note's middle, or 25 ms at either end, while the wave goes on repeating at the note's own pitch.
-  A change so sudden or so strong that it stops repeating there, or bends the pitch by most of a
-  semitone, can still be listed as an ornament in another octave, as a real leap would be.
-- **How deep a dip is a change of bow?** It's taken to be 6 dB within 25 ms on each side, or 12 dB
-  within half a second. Repeated notes with a gentler dip are listed as one, since a vibrato or a
-  pulsing bow can do as much to a long note.
-- **What's only a note's ringing or echo?** It's over within a quarter of a second of the note.
-  It's 15 dB quieter at the note's own pitch, or 24 dB quieter at an octave, a twelfth or a higher
-  harmonic, or 24 dB quieter and under 70 ms at any pitch. Those are unpitched, even if they were
-  played, unless they're cuts. An echo that's louder or longer can still be listed as a note. So can
-  a soft leap's own echo, if it ends over a quarter of a second after the loud note.
+- **Is a flat C4 below C4?** It's taken not to be, so that a long, soft C4 on a low fiddle is kept.
+  A hum has to be nearer to B3 than to C4 at A = 440 Hz, which is under 254 Hz, whatever the
+  reference.
+- **Should a note's last fading into a hum be dropped too?** The two together can repeat best an
+  octave or a twelfth below the note, which is then listed after it. The rule on hum doesn't reach
+  that, since it's seldom both faint and at the hum's pitch. Dropping it could lose a soft leap
+  down.
 
 ## Rules that must always hold
 1. Notes never overlap, and notes and unpitched stretches together cover every frame exactly once.
 2. A frame with no clear repetition is never given a pitch, not even to fill a gap in a note.
 3. A note's measured tuning is always kept beside its nearest note name.
-4. A moment's roughness doesn't throw a note into another octave, but a real leap is followed.
+4. A moment's roughness doesn't throw a note into another octave, but a real leap is followed, even
+   when it's played softly.
 5. A quick ornament is kept, and isn't mistaken for a main note.
 6. A fiddle that's tuned high or low isn't reported as a player who plays sharp or flat.
 7. A cut's name doesn't depend on the note before it. A cut is a brief, clear pitch that leads
    straight into a note one to five semitones below it, and is never taken for roughness.
+8. Hum is never listed as a note, and never moves the reference. A recording with no hum loses no
+   note to that rule. A sound is faint if it's at least 20 dB quieter than the loud playing. A hum
+   is a second or more of one note below C4 that's faint all that time, and there may be several.
+   Anywhere in that recording, a faint sound within a semitone of one is hum, and not an ornament.
 
 ## Other rules that a user would notice
+- `--rate` has no default, since a wrong guess would misname every note.
 - The list may be in one pair of square brackets, and `#` begins a comment.
 - A list is refused if several lines have two numbers, or three, and fewer lines have more. It's
   likely to be stereo, or to have times or decimal commas. So is a line such as `0,5 0,25`. A table
   of four columns or more can't be told from a wrapped list, and is read as one channel.
 - The lowest pitch that's looked for is 160 Hz, a little under E3.
+- A clear repetition is a YIN normalized difference of at most 0.2.
+- A G3 whose odd harmonics have under about 8% of its power is listed as G4.
 - A sound that's 40 dB quieter than the loud playing is unpitched, even if it repeats.
-- A sound is faint if it's at least 20 dB quieter than the loud playing. A hum is a second or more
-  of one note below C4 that's faint all that time, and a recording may have several. Anywhere in
-  that recording, a faint sound within a semitone of a hum is unpitched, though `--frames` shows it.
+- The loud playing is the level that a twentieth of the clearly repeating frames reach. So a hum
+  that's nearly all of a recording isn't faint. Levels are measured after the filter, which favors
+  low notes by up to 8 dB. Only the 24 dB of an echo at a harmonic are measured before it.
 - A hum's pitch is its median, and so is a faint sound's. So a soft note with a vibrato is kept or
   dropped whole. A louder note loses only the frames in which it's faint.
 - An unpitched frame or a change of bow ends a hum, as it does a note. Wavering across the 40 dB
   limit doesn't, since a hum is looked for down to 43 dB.
+- A steady whine that the rule on hum doesn't reach is a note, and counts toward the reference.
+- A note's ringing or echo is over within a quarter of a second of it. It's 15 dB quieter at the
+  note's own pitch, or 24 dB quieter at an octave, a twelfth or a higher harmonic, or 24 dB quieter
+  and under 70 ms at any pitch. Those are unpitched, even if they were played, unless they're cuts.
+  An echo that's louder or longer can still be listed as a note.
+- A soft leap doesn't start that quarter second again, so its own echo can be listed if it's later.
+  What follows a soft leap is only dropped if it's 15 dB quieter than the leap too.
 - The last frame counts in full, so the listing may end up to 5 ms after the recording.
 - A pitch has to last 15 ms to be a note. Anything briefer is listed as unpitched, though `--frames`
   shows its pitch.
 - An unpitched frame always ends a note, so a scratch in the middle of one makes two.
   So does roughness that comes and goes at once, whose frames are then listed as unpitched.
+- A change of bow is a dip of 6 dB within 25 ms on each side, or 12 dB within half a second.
+  Repeated notes with a gentler dip are listed as one.
 - A change of bow parts two notes of one pitch by one unpitched frame, where the sound is quietest.
 - Pitches that are less than 60 cents apart run together as one note, whose pitch is their median.
   If they're slurred, the blur between them can join pitches that are up to 80 cents apart.
 - A vibrato that swings 60 cents or more each way is listed as a run of notes.
+- A moment's roughness is up to about 55 ms in a note's middle, or 25 ms at either end, while the
+  wave goes on repeating at the note's own pitch. A change so sudden or so strong that it stops
+  repeating there, or bends the pitch by most of a semitone, can still be listed as an ornament in
+  another octave, as a real leap would be.
 - A jump of an octave, a twelfth or two octaves and back is taken for roughness within those limits,
   even if it was played on purpose.
 - The search starts afresh after a rest, which is hum, or a gap that's 15 dB quieter or over 55 ms
   long. `--frames` is made before any hum is known, so it can show a brief note at the hum's pitch.
+- A cut leads straight into a note if that's within 15 ms, with no drop of 15 dB between them. So a
+  rest of 15 ms or more parts them, and one of 10 ms may not. A cut is brief if it's under 70 ms,
+  whatever `--ornament-ms` says.
 - A cut's fall is taken to the nearest semitone, so it's from 60 to 549 cents.
 - A cut's pitch is the highest at which it repeats clearly. So a low note whose fundamental is very
   weak can seem to end in one.
@@ -77,6 +79,11 @@
 - The reference is the one that the main notes agree with best. Long notes count for more, and G3,
   D4, A4 and E5 count eight times, since they're the open strings. It's one value for the recording.
   One that they'd agree with better a cent further out, past the quarter tone, is a last resort.
+- The reference is looked for within a quarter tone of A = 440 Hz, so a fiddle that's tuned a
+  semitone up has its notes named as they sound, unless `--reference` says otherwise.
+- Within that range 440 Hz isn't favored. At A = 432 Hz, an F5 that's 20 cents flat is also the open
+  E of a fiddle at 452 Hz. If such notes outweigh the open strings, the tune is named a semitone
+  out.
 - `--reference` takes 220 to 880 Hz, and is rounded to a whole cent.
 - A note that's exactly between two names takes the upper one. The black notes are spelled C#, Eb,
   F#, G# and Bb.

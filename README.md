@@ -65,6 +65,13 @@ listed at its own pitch, whatever note came before it. Any other brief jump of a
 taken for roughness, and stays part of its note. Sound can't always tell the two apart, so a note
 that jumps an octave at its very end, just before such a step down, can be listed with a cut.
 
+An old tape's hum is left unpitched, so it has no part in the reference or the last table, though
+`--frames` shows it. A hum is a second or more of one note below C4, at least 20 dB quieter than the
+loud playing. Any sound that faint within a semitone of it is dropped, anywhere in the recording.
+So a long, very soft low note can be taken for hum, and hum that never lasts a second can be listed.
+A hum still sounds under the notes: it can bend a low one by a few cents, and a note that fades
+slowly into it can be followed by a false one, an octave or a twelfth lower.
+
 It follows one note at a time, so a double stop may come out unpitched, or as one lower note. In a
 room with much echo, quick ornaments can be lost or land in the wrong octave. One that's under 30 ms
 can be lost anywhere.
@@ -82,9 +89,12 @@ Frames and notes:
   either side. Plain means that it's both the highest clear pitch and the search's favorite in each
   frame, and moves under 10 cents a frame. After 75 ms there's a note there, however soft it is,
   unless a frame in its middle 25 ms is hushed.
-- A hushed frame is one of these. A change of bow is a dip in loudness inside one note. Ringing or
-  echo is over within a quarter of a second of an earlier note, and is 15 dB quieter at that note's
-  own pitch, or 24 dB quieter at a harmonic, or 24 dB quieter and under 70 ms.
+- A hushed frame is hum, a change of bow, ringing or echo. A change of bow is a dip in loudness
+  inside one note. Ringing or echo is over within a quarter of a second of an earlier note, and is
+  15 dB quieter at that note's own pitch, or 24 dB quieter at a harmonic, or 24 dB quieter and under
+  70 ms. Two of its frames may be louder or later.
+- No note has a frame of hum, by the rule above, and no frame that was measured as loud is hum.
+  Joining the faint frames into notes, to see which last a second, is only tested.
 - The frames that are taken from the path and given their own pitch are exactly those of a cut: 10
   to 65 ms, leading straight into the path's next note, 60 to 549 cents below.
 - A tracked frame loses its pitch before notes are made only where it's hushed, or if the path held
@@ -106,11 +116,12 @@ Printing:
 
 ## What's only tested
 
-- **Measuring a frame.** Its dips are compared with a plain YIN's, on drawn sound.
+- **Measuring a frame.** Its dips are compared with a plain YIN's, on drawn sound. Whether it's
+  faint is tried on each side of the limit.
 - **Which dip is a frame's favorite,** so that a real note has a plain pitch, in the right octave.
 - **That roughness stays in its note's octave,** on drawn frames, and from sound on every note from
   G3 to E6. NOTES.md has the cases where it doesn't.
-- **That a phrase's octave doesn't depend on what was played across a rest.**
+- **That a phrase's octave doesn't depend on what was played across a rest,** or on a hum in it.
 - **That a cut's name doesn't depend on the note before it,** since the path's next note might.
 - **That what was played is what's listed,** with the fiddle's tuning told apart from the player's.
   Drawn tunes, in five tones and at six sample rates, have to come out exactly through hiss and a
@@ -119,6 +130,8 @@ Printing:
 - **Where notes are parted:** at steps, changes of bow, rough patches and slides.
 - **Which long notes are slides,** on drawn slides of four shapes.
 - **That a note's ringing is left out,** and that soft playing is listed at the right pitch.
+- **That a real hum is measured as one long, faint note, and doesn't move the reference,** on drawn
+  tunes over hums of 165 to 250 Hz.
 - **Reading the samples and the options, and the rest of the printing:** the columns, the hertz, the
   reference's line, the last table and `--frames`. Drawn reports are read back from their text.
 

@@ -55,6 +55,7 @@ pub fn analyze(recording: Recording) -> List<Frame> {
 }
 
 // YIN ignores loudness, so in a pause it would follow a faint buzz or a string's last ringing.
+// This forgets the dips of such frames, and marks those that are faint enough to be hum.
 fn compare_with_playing(edit all: [Frame]) {
   powers = all.filter_map(frame => if frame.has_clear_dip() { frame.power } else { none }).sorted()
   if powers.is_empty() { return }
