@@ -1,13 +1,9 @@
 # Notes
 
 ## Open questions
-- **Is a flat C4 below C4?** It's taken not to be, so that a long, soft C4 on a low fiddle is kept.
-  A hum has to be nearer to B3 than to C4 at A = 440 Hz, which is under 254 Hz, whatever the
-  reference.
-- **Should a note's last fading into a hum be dropped too?** The two together can repeat best an
-  octave or a twelfth below the note, which is then listed after it. The rule on hum doesn't reach
-  that, since it's seldom both faint and at the hum's pitch. Dropping it could lose a soft leap
-  down.
+- **Can a slide be "the note again" in a roll?** It's taken that it can. The report often lists a
+  roll's third and fifth notes as ornaments, so only their names are looked at. The notes above and
+  below have to be ornaments.
 
 ## Rules that must always hold
 1. Notes never overlap, and notes and unpitched stretches together cover every frame exactly once.
@@ -23,6 +19,9 @@
    note to that rule. A sound is faint if it's at least 20 dB quieter than the loud playing. A hum
    is a second or more of one note below C4 that's faint all that time, and there may be several.
    Anywhere in that recording, a faint sound within a semitone of one is hum, and not an ornament.
+9. Read by ABC's rules, the tune that `--abc` prints has exactly the report's notes, in order and at
+   the same pitches, with `~` standing for a roll.
+10. Every bar of that tune but the pickup and the last is exactly full.
 
 ## Other rules that a user would notice
 - `--rate` has no default, since a wrong guess would misname every note.
@@ -37,6 +36,9 @@
 - The loud playing is the level that a twentieth of the clearly repeating frames reach. So a hum
   that's nearly all of a recording isn't faint. Levels are measured after the filter, which favors
   low notes by up to 8 dB. Only the 24 dB of an echo at a harmonic are measured before it.
+- A flat C4 isn't hum. A hum has to be nearer to B3 than to C4 at A = 440 Hz, which is under 254 Hz,
+  whatever the reference.
+- The false note that can follow a fade into hum is kept, since dropping it could lose a soft leap.
 - A hum's pitch is its median, and so is a faint sound's. So a soft note with a vibrato is kept or
   dropped whole. A louder note loses only the frames in which it's faint.
 - An unpitched frame or a change of bow ends a hum, as it does a note. Wavering across the 40 dB
@@ -89,3 +91,31 @@
   F#, G# and Bb.
 - A note is called sharp or flat if its median is 10 cents or more from its name. With an even
   number of notes, the median is the sharper of the middle two.
+
+### In ABC
+- A roll is a main note, an ornament above, the note again, an ornament below and the note again,
+  with no gap over 30 ms. Pitches are compared by name, and the earliest roll is taken first. It
+  counts as one main note, with `~` and its first cents.
+- Other ornaments and slides are grace notes, before the next main note, or else after the last.
+- A main note's time runs to the next one's start, or the last's to its own end. Grace notes that
+  lead into it, with no gap over 30 ms, start it.
+- Without `--quaver-ms`, the quaver is the median time, kept within 50 to 2000 ms. In reels and
+  hornpipes, which are swung, it's half the median of each time plus the next, unless there's only
+  one. Of two middle values, the lower is taken.
+- A note's length is its time in quavers, and at least one. Lengths, the quaver's milliseconds and
+  `Q:` are rounded to the nearest whole, halves up. Lengths and `Q:` go by the rounded quaver.
+- Each full quaver between a note's end and the next start turns a quaver of its length into a rest,
+  but the note keeps one. A grace note that doesn't lead into a note doesn't shorten a rest.
+- Three main notes that together take under 2⅓ quavers are a triplet, two quavers long, with no
+  rest. One starts only on a beat's first or third quaver in 4/4, and on its first or second in the
+  jigs. If a jig's beat allows both, the quicker is taken, or the first on a tie. It allows the
+  second only after a note of one quaver.
+- A beat is four quavers in 4/4 and three in the jigs, and a pickup's beats are counted back from
+  its bar line. Notes and rests are split at each beat, and the notes tied.
+- Without `--key`, the key is the first of G, D, A, C, F and Bb that leaves fewest main notes
+  outside it.
+- Notes keep the report's spelling. One gets an accidental if it's outside the key, or its letter
+  has had one earlier in the bar, in any octave. Grace notes and tied parts count.
+- A main note that's 25 cents or more out is marked once, as in `"^+35"`.
+- A line has four bars, besides the pickup. A comment under it lists the report's notes that are
+  first written there, if any, including a roll's five. It begins with the first one's start.
