@@ -39,7 +39,7 @@ pub fn read_ms(cell: Str) -> Int {
     else panic("that isn't finite")
 }
 
-fn note_number(name: Str) -> Int {
+pub fn note_number(name: Str) -> Int {
   letter = name.trim_chars(ascii_set("-0123456789"))
   octave = name[letter.size..].to_int() else panic("that isn't an octave")
   12 * (octave + 1) + (names.find_where(known => known == letter) else panic("that isn't a note"))

@@ -1,0 +1,34 @@
+// A shorthand for what was played. In "-:50 D5:30 Bb4@-30:200 /C5:90", there's a rest of 50 ms, 30
+// ms of D5, 200 ms of a Bb4 that's 30 cents flat, and a slide of 90 ms through C5.
+import ./listings
+import ./transcription { Event, Note, Role }
+import ./tuning { Tuning }
+
+data Played { pitch: Int?, ms: Int, is_slide: Bool }
+
+fn read(shorthand: Str) -> List<Played> {
+  shorthand.words().map(word => {
+    (sound, some(ms)) = word.cut(':') else panic("each word has a length")
+    (name, cents) = sound.trim_prefix("/").cut('@')
+    Played {
+      pitch: if name == "-" { none } else { 100 * listings.note_number(name) + number(cents else "0") },
+      ms: number(ms),
+      is_slide: sound.starts_with("/"),
+    }
+  })
+}
+
+fn number(text: Str) -> Int { text.to_int() else panic("that isn't a number") }
+
+// The report that would list it exactly, with A at 440 Hz and ornaments under 70 ms.
+pub fn events(shorthand: Str) -> List<Event> {
+  var all = List<Event>()
+  for played in read(shorthand) {
+    start = all.last()?.end else 0
+    role: Role = if played.is_slide { :slide } else if played.ms < 70 { :ornament } else { :main }
+    note = played.pitch.map(pitch => Note { tuning: Tuning(pitch, 0), role })
+    all.push(Event { start, end: start + played.ms / 5, note })
+  }
+
+  all
+}
