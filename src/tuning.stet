@@ -55,7 +55,17 @@ pub spec fn note_named(name: [u8]) -> Int? {
 pub fn Tuning.name(self) -> Text {
   claim note_named(result) == @note
 
-  "{letters[@note.floor_mod(12)]}{@note.floor_div(12) - 1}"
+  "{letters[@note.floor_mod(12)]}{@octave()}"
+}
+
+pub fn Tuning.letter(self) -> u8 { letters[@note.floor_mod(12)][0] }
+pub fn Tuning.octave(self) -> Int { @note.floor_div(12) - 1 }
+
+pub type Accidental = flat | natural | sharp
+
+pub fn Tuning.accidental(self) -> Accidental {
+  sign = letters[@note.floor_mod(12)].get(1) else return :natural
+  if sign == '#' { :sharp } else { :flat }
 }
 
 // G3, D4, A4 and E5. The player's fingers don't place these, so they're the best witnesses.
