@@ -17,7 +17,7 @@ pub fn full(result: Transcription) -> Text {
   sections.join("\n")
 }
 
-fn reference_line(found: Reference?) -> Text {
+pub fn reference_line(found: Reference?) -> Text {
   reference = found else return "Reference: none, since no notes were found\n"
   "Reference: A4 = {hertz_text(tuning.a_of(reference))} Hz ({signed(reference)} cents from 440)\n"
 }
@@ -109,7 +109,7 @@ pub fn frame_list(pitches: [Pitch?]) -> Text {
   out
 }
 
-fn seconds_text(frame: Size) -> Text {
+pub fn seconds_text(frame: Size) -> Text {
   claim ms_in(result) == 5 * frame
 
   ms = frame * frame_ms
@@ -118,7 +118,7 @@ fn seconds_text(frame: Size) -> Text {
 
 fn hertz_text(measured: Pitch) -> Text { pitch.hertz(measured).to_fixed(1) }
 
-fn signed(cents: Int) -> Text {
+pub fn signed(cents: Int) -> Text {
   claim parsed_int(result) == cents
 
   if cents > 0 { "+{cents}" } else { "{cents}" }
