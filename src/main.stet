@@ -2,9 +2,12 @@
 import cli
 import io
 import system
+import ./abc
 import ./frames
+import ./keys { Key }
 import ./pitch
 import ./report
+import ./rhythm { QuaverMs, TuneType }
 import ./samples { Rate, Recording }
 import ./track
 import ./transcription { Settings }
@@ -17,13 +20,27 @@ data Options {
   reference: ReferenceHertz?,  // the fiddle's A, if you know it (default: found from the notes)
   ornament_ms: Size = 70,      // a note that's shorter than this is an ornament
   frames: Bool,                // list each frame's pitch in place of the notes
+  tune_type: TuneType?,        // write the notes down in ABC, as this type of tune
+  quaver_ms: QuaverMs?,        // with --abc, a quaver's length (default: found from the notes)
+  pickup: Size?,               // with --abc, the quavers before the first bar line (default: 0)
+  key: Key?,                   // with --abc, the key (default: found from the notes)
 }
+  where tune_type is none or not frames, "--abc can't be used with --frames",
+    tune_type is not none or quaver_ms is none, "--quaver-ms needs --abc",
+    tune_type is not none or pickup is none, "--pickup needs --abc",
+    tune_type is not none or key is none, "--key needs --abc",
+    tune_type is not some(chosen) or (pickup else 0) < chosen.bar(),
+    "--pickup must be less than a bar"
 
 Options is cli.Cli {
   file as "FILE"
   rate as "-r --rate HZ"
   reference as "--reference HZ"
   ornament_ms as "--ornament-ms MS"
+  tune_type as "--abc TYPE"
+  quaver_ms as "--quaver-ms MS"
+  pickup as "--pickup N"
+  key as "--key KEY"
 }
 
 type ReferenceHertz = F64 where 220.0 <= it <= 880.0, "must be 220 to 880"
@@ -37,7 +54,14 @@ fn read_recording(options: Options) -> Recording {
 fn report_on(recording: Recording, options: Options) -> Text {
   analyzed = frames.analyze(recording)
   if options.frames { return report.frame_list(track.follow(analyzed)) }
-  report.full(transcription.transcribe(analyzed, settings_from(options)))
+  found = transcription.transcribe(analyzed, settings_from(options))
+  tune_type = options.tune_type else return report.full(found)
+  abc.write(found, abc.Style {
+    tune_type,
+    pickup: options.pickup else 0,
+    quaver_ms: options.quaver_ms,
+    key: options.key,
+  })
 }
 
 fn settings_from(options: Options) -> Settings {
@@ -73,7 +97,10 @@ fn main() -> u8 {
     }
   }
 
-  output = report_on(recording, options)
+  output = report_on(recording, options) catch abc.NoMainNote(_) {
+    return report_error(1, "no main note was found, so there's no tune to write down")
+  }
+
   io.with_stdout(add => add(output)) catch e {
     return report_error(3, "the output is incomplete: {e}")
   }

@@ -1,6 +1,8 @@
 // A shorthand for what was played. In "-:50 D5:30 Bb4@-30:200 /C5:90", there's a rest of 50 ms, 30
 // ms of D5, 200 ms of a Bb4 that's 30 cents flat, and a slide of 90 ms through C5.
+import math { tau }
 import ./listings
+import ./sounds
 import ./transcription { Event, Note, Role }
 import ./tuning { Tuning }
 
@@ -11,7 +13,11 @@ fn read(shorthand: Str) -> List<Played> {
     (sound, some(ms)) = word.cut(':') else panic("each word has a length")
     (name, cents) = sound.trim_prefix("/").cut('@')
     Played {
-      pitch: if name == "-" { none } else { 100 * listings.note_number(name) + number(cents else "0") },
+      pitch: if name == "-" {
+        none
+      } else {
+        100 * listings.note_number(name) + number(cents else "0")
+      },
       ms: number(ms),
       is_slide: sound.starts_with("/"),
     }
@@ -31,4 +37,31 @@ pub fn events(shorthand: Str) -> List<Event> {
   }
 
   all
+}
+
+// Plays it at 8000 samples a second, on a fiddle whose A is at `a_hertz`. These are the samples of
+// the owner's cases. A `sounds.Player` is one sample behind them, which can move a start by a
+// frame.
+pub fn samples(shorthand: Str, a_hertz: F64 = 440.0) -> Text {
+  var out = "", phase = 0.0
+  for played in read(shorthand) {
+    pitch = played.pitch else {
+      out.add("0\n".repeat(8 * played.ms))
+      continue
+    }
+
+    hertz = a_hertz * (F64(pitch - 6900) / 1200.0).exp2()
+    for _ in 0..8 * played.ms {
+      phase += tau * hertz / 8000.0
+      var sample = 0.0
+      for index, strength in sounds.bowed {
+        multiple = F64(index + 1)
+        if multiple * hertz < 3600.0 { sample += strength * (multiple * phase).sin() }
+      }
+
+      out.add("{(300.0 * sample).round()}\n")
+    }
+  }
+
+  out
 }
