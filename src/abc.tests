@@ -1,4 +1,9 @@
+import random
+import ./listings
+import ./sheets { Reach }
 import ./takes
+import ./transcription { Event, Note, Role }
+import ./tuning { Tuning }
 
 fn written(shorthand: Str, style: Style) -> Text {
   write(Transcription { reference: 0, events: takes.events(shorthand) }, style)
@@ -53,4 +58,78 @@ test "a line has four bars besides the pickup, and a comment only if a note is f
 test "a stray grace note is listed on the line of its main note, with its own start" {
   expect jig("A4:100 -:400 D5:30 -:1870 B4:100")
     == ["Az2 z3 | z3 z3 | z3 z3 | z3 z3 |", "% 0.000: A4 0", "\{d}B |]", "% 0.500: D5 0, B4 0"]
+}
+
+// A report that's thick with rolls, near rolls, triplets and gaps on each side of 30 ms. Each has
+// its own pace and range, from a few neighboring notes to all of MIDI's.
+fn drawn_report(seed: u32, figure_count: Size) -> Transcription {
+  var rng = random.new(seed), events = List<Event>()
+  pace = [4, 12, 26, 26, 60, 500][rng.below(6)]
+  (lowest, range) = [(69, 5), (55, 30), (2, 123)][rng.below(3)]
+  for count in 0..figure_count {
+    note = lowest + rng.below(range)
+    steps: List<Int> = if rng.below(4) == 0 { [0, 1, 0, -1, 0] } else { [0] }
+    for step in steps {
+      is_odd = count > 0 and rng.below(6) == 0
+      usual: Role = if step == 0 { :main } else { :ornament }
+      role = if is_odd { Role.all[rng.below(3)] } else { usual }
+      gap = if rng.below(6) == 0 { [6, 7, pace, 3 * pace][rng.below(4)] } else { 0 }
+      length = if role is :main { pace * [2, 3, 3, 4, 4, 4, 5, 8, 30][rng.below(9)] / 4 } else { 6 }
+      cents = [0, 0, 24, -24, 25, -25][rng.below(6)]
+      measured = 100 * (note + if is_odd { rng.below(3) - 1 } else { step }) + cents
+
+      end = events.last()?.end else 0
+      if gap > 0 {
+        events.push(Event { start: end, end: end + gap, note: none })
+      }
+
+      events.push(Event {
+        start: end + gap,
+        end: end + gap + length,
+        note: Note { tuning: Tuning(measured, 0), role },
+      })
+    }
+  }
+
+  Transcription { reference: 0, events }
+}
+
+type FigureCount = Int where 1 <= it <= 60
+
+fn with_fitting_pickup(style: Style) -> Style {
+  Style { ..style, pickup: style.pickup % style.tune_type.bar() }
+}
+
+test "read by ABC's rules, any tune has just the report's notes, and full bars" (
+  seed: u32,
+  figure_count: FigureCount,
+  drawn: Style,
+  reach: Reach,
+) {
+  (found, style) = (drawn_report(seed, figure_count), with_fitting_pickup(drawn))
+  sheet = sheets.read(write(found, style), reach)
+  rows = listings.read(report.full(found)).rows.filter(row => row.note is not none)
+  printed = rows.filter_map(row => row.note)
+
+  var at = 0
+  for note in sheet.notes {
+    expect printed[at].number == note.pitch and note.is_grace == (rows[at].kind != "main")
+    if note.is_rolled {
+      turns = printed[at..at + 5].map(played => (played.number - note.pitch).sign())
+      expect turns == [0, 1, 0, -1, 0]
+    }
+
+    at += if note.is_rolled { 5 } else { 1 }
+  }
+
+  expect at == printed.size
+  expect sheet.listed.map(entry => {
+    (name, cents) = entry.cut(' ')
+    (listings.note_number(name), cents?.to_int() else panic("those aren't cents"))
+  }) == printed.map(note => (note.number, note.cents))
+
+  for index, thirds in sheet.bars {
+    full = if index == 0 and style.pickup > 0 { 3 * style.pickup } else { sheet.full_bar }
+    expect thirds == full or (index == sheet.bars.size - 1 and 0 < thirds < full)
+  }
 }
