@@ -1,5 +1,6 @@
 import random
 import ./listings
+import ./plain_abc
 import ./sheets { Reach }
 import ./takes
 import ./transcription { Event, Note, Role }
@@ -132,4 +133,22 @@ test "read by ABC's rules, any tune has just the report's notes, and full bars" 
     full = if index == 0 and style.pickup > 0 { 3 * style.pickup } else { sheet.full_bar }
     expect thirds == full or (index == sheet.bars.size - 1 and 0 < thirds < full)
   }
+}
+
+test "any tune is written just as the plain model writes it" (
+  seed: u32,
+  figure_count: FigureCount,
+  drawn: Style,
+) {
+  found = drawn_report(seed, figure_count)
+  style = with_fitting_pickup(Style { ..drawn, quaver_ms: each(drawn.quaver_ms, none, 130) })
+  text = write(found, style)
+  lines = text.lines().map(line => Text(line))
+  expect lines[5..7] + lines[8..] == plain_abc.write(
+    report.full(found),
+    style.tune_type.name,
+    style.pickup,
+    style.quaver_ms,
+    style.key?.title,
+  )
 }

@@ -4,7 +4,7 @@ pub data Row { start_ms: Int, end_ms: Int, kind: Text, note: PrintedNote? }
 pub data PrintedNote { number: Int, cents: Int, hertz: F64 }
 pub data Listing { reference_hertz: F64?, reference_cents: Int?, rows: List<Row> }
 
-const names: List<Text> = ["C", "C#", "D", "Eb", "E", "F", "F#", "G", "G#", "A", "Bb", "B"]
+pub const names: List<Text> = ["C", "C#", "D", "Eb", "E", "F", "F#", "G", "G#", "A", "Bb", "B"]
 
 pub fn read(report: Str) -> Listing {
   lines = report.lines()

@@ -35,9 +35,8 @@ pub fn read(text: Str, reach: Reach) -> Sheet {
   }
 
   var reader = Reader { fifths: fifths_of(lines[6].trim_prefix("K:")), reach }
-  bars = (music.strip_suffix("|]") else panic("the tune has an end")).split('|').map(bar => {
-    reader.read_bar(bar)
-  })
+  bars = (music.strip_suffix("|]") else panic("the tune has an end")).split('|')
+    .map(bar => { reader.read_bar(bar) })
 
   expect not reader.is_tied
   Sheet { full_bar: 24 * number(top) / number(bottom), bars, notes: reader.notes, listed }
