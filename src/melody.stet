@@ -7,16 +7,52 @@ import ./tuning { Tuning }
 pub data Heard { start: Size, end: Size, tuning: Tuning, role: Role }
 
 // A main note, with the grace notes before it. If it's rolled, `roll` has the roll's other four.
-pub data Figure { graces: List<Heard>, main: Heard, roll: List<Heard> }
+pub type Figure {
+  pub readonly graces: List<Heard>,
+  pub readonly main: Heard,
+  pub readonly roll: List<Heard>,
+}
+  // No ornament is taken for a main note, no main note for a grace note, and nothing else for a
+  // roll.
+  claim @main.role is :main
+  claim every grace in @graces { grace.role is not :main }
+  claim @roll.size == 0 or is_roll([@main] + @roll)
 
-pub data Melody { figures: List<Figure>, last_graces: List<Heard> }
+pub type Melody { pub readonly figures: List<Figure>, pub readonly last_graces: List<Heard> }
+  claim every grace in @last_graces { grace.role is not :main }
 
 // Notes that are further apart aren't one movement of the hand.
 const max_gap_ms = 30
 
 const roll_size = 5
 
+// The report's notes that it stands for, in order.
+pub spec fn Figure.stands_for(self) -> [Heard] { @graces + [@main] + @roll }
+
+pub spec fn Melody.stands_for(self) -> [Heard] {
+  @figures.flat_map(figure => figure.stands_for()) + @last_graces
+}
+
+// The five are the note, an ornament above, the note, an ornament below and the note, and at 5 ms a
+// frame, no gap between them is over 30 ms.
+spec fn is_roll(five: [Heard]) -> Bool {
+  five.size == 5
+    and five[1].role is :ornament
+    and five[3].role is :ornament
+    and five[3].tuning.note < five[0].tuning.note < five[1].tuning.note
+    and five[0].tuning.note == five[2].tuning.note == five[4].tuning.note
+    and every at in 1..5 { 5 * (five[at].start - five[at - 1].end) <= 30 }
+}
+
+spec fn heard_in(event: Event) -> Heard? {
+  note = try event.note
+  Heard { start: event.start, end: event.end, tuning: note.tuning, role: note.role }
+}
+
 pub fn of(events: [Event]) -> Melody {
+  // No note is lost, added, changed or moved.
+  claim result.stands_for() == events.filter_map(event => heard_in(event))
+
   group(events.filter_map(event => {
     note = try event.note
     Heard { start: event.start, end: event.end, tuning: note.tuning, role: note.role }
@@ -24,8 +60,14 @@ pub fn of(events: [Event]) -> Melody {
 }
 
 fn group(notes: [Heard]) -> Melody {
+  claim result.stands_for() == notes
+
   var figures = List<Figure>(), grouped = 0
   for at, note in notes {
+    invariant 0 <= grouped <= notes.size
+    invariant figures.flat_map(figure => figure.stands_for()) == notes[..grouped]
+    invariant every index in grouped..at { notes[index].role is not :main }
+
     if at < grouped or note.role is not :main { continue }
     end = at + if starts_with_roll(notes[at..]) { roll_size } else { 1 }
     figures.push(Figure { graces: notes[grouped..at], main: note, roll: notes[at + 1..end] })
@@ -37,6 +79,8 @@ fn group(notes: [Heard]) -> Melody {
 
 // The note may be of any kind when it comes again, since it's often as brief as an ornament.
 fn starts_with_roll(notes: [Heard]) -> Bool {
+  claim result == (notes.size >= 5 and is_roll(notes[..5]))
+
   [first, above, second, below, third, ..] = notes else return false
   rolled = first.tuning.note
   above.role is :ornament
@@ -53,8 +97,11 @@ fn starts_with_roll(notes: [Heard]) -> Bool {
 
 fn leads_into(note: Heard, next: Heard) -> Bool { (next.start - note.end) * frame_ms <= max_gap_ms }
 
-// The report's notes that it stands for.
-pub fn Figure.notes(self) -> List<Heard> { @graces + [@main] + @roll }
+pub fn Figure.notes(self) -> List<Heard> {
+  claim result == @stands_for()
+
+  @graces + [@main] + @roll
+}
 
 // Grace notes that lead into the main note start it. A stray one before those doesn't.
 pub fn Figure.start_ms(self) -> Int {
