@@ -23,7 +23,34 @@ pub fn Symbol.quavers(self) -> Int {
 }
 
 // The report's notes that are first written here.
+spec fn Symbol.stands_for(self) -> [Heard] {
+  match self {
+    :note(figure, _) => figure.stands_for()
+    :triplet(first, second, third) => first.stands_for() + second.stands_for() + third.stands_for()
+    :last_graces(graces) => graces
+    :tie | :held(_, _) | :rest(_) | :space => []
+  }
+}
+
+spec fn notes_in(all: [Bar]) -> [Heard] {
+  all.flat_map(bar => bar.flat_map(symbol => symbol.stands_for()))
+}
+
+spec fn length_of(bar: [Symbol]) -> Int { bar.sum(symbol => symbol.quavers()) }
+
+// The quavers that fill the bar at that position.
+spec fn full_length(at: Int, tune_type: TuneType, pickup: Int) -> Int {
+  if at == 0 and pickup > 0 { return pickup }
+  match tune_type {
+    :reel | :hornpipe => 8
+    :jig => 6
+    :slip_jig => 9
+  }
+}
+
 pub fn Symbol.notes(self) -> List<Heard> {
+  claim result == @stands_for()
+
   match self {
     :note(figure, _) => figure.notes()
     :triplet(first, second, third) => first.notes() + second.notes() + third.notes()
@@ -36,10 +63,23 @@ pub fn Symbol.notes(self) -> List<Heard> {
 pub fn lay_out(tune: Melody, tune_type: TuneType, quaver_ms: QuaverMs, pickup: Size) -> List<Bar> {
   require pickup < tune_type.bar()
 
+  // Each of the melody's notes is written once, in order.
+  claim notes_in(result) == tune.stands_for()
+
+  // Every bar but the last is exactly full, and that one isn't overfull.
+  claim every at, bar in result {
+    full = full_length(at, tune_type, pickup)
+    if at < result.size - 1 { length_of(bar) == full } else { length_of(bar) <= full }
+  }
+
   figures = tune.figures
   timings = rhythm.timings_of(figures)
-  var staff = Staff { tune_type, room: if pickup > 0 { pickup } else { tune_type.bar() } }, at = 0
+  room = if pickup > 0 { pickup } else { tune_type.bar() }
+  var staff = Staff { tune_type, pickup: proof_only(pickup), room }, at = 0
   while at < figures.size {
+    invariant 0 <= at <= figures.size and staff.tune_type == tune_type and staff.pickup == pickup
+    invariant staff.notes() == figures[..at].flat_map(figure => figure.stands_for())
+
     place = tune_type.beat - staff.room_in_beat()
     if rhythm.is_triplet(timings[at..], place, tune_type, quaver_ms) {
       staff.add(:triplet(figures[at], figures[at + 1], figures[at + 2]))
@@ -59,9 +99,16 @@ pub fn lay_out(tune: Melody, tune_type: TuneType, quaver_ms: QuaverMs, pickup: S
 // The last bar stays open when it's full, since a tie or the last grace notes may still go in it.
 type Staff {
   tune_type: TuneType,
+  pickup: ProofOnly<Size>,
   closed: List<Bar> = [],
   bar: Bar = [],
   room: Size,  // The quavers that are left in `bar`.
+}
+  claim every at, bar in @closed { length_of(bar) == full_length(at, @tune_type, @pickup) }
+  claim length_of(@bar) + @room == full_length(@closed.size, @tune_type, @pickup)
+
+spec fn Staff.notes(self) -> [Heard] {
+  notes_in(@closed) + @bar.flat_map(symbol => symbol.stands_for())
 }
 
 // The most quavers that the next symbol can have.
@@ -69,6 +116,7 @@ fn Staff.room_in_beat(self) -> Int { (@room - 1).floor_mod(@tune_type.beat) + 1 
 
 fn Staff.add(edit self, take symbol: Symbol) {
   require symbol.quavers() <= @room_in_beat()
+  claim @notes() == (old self).notes() + symbol.stands_for()
 
   if @room == 0 {
     @closed.push(replace(edit @bar, []))
@@ -82,6 +130,8 @@ fn Staff.add(edit self, take symbol: Symbol) {
 }
 
 fn Staff.add_note(edit self, figure: Figure, quavers: Size) {
+  claim @notes() == (old self).notes() + figure.stands_for()
+
   first = min(quavers, @room_in_beat())
   @add(:note(figure, first))
   var left = quavers - first
@@ -94,6 +144,8 @@ fn Staff.add_note(edit self, figure: Figure, quavers: Size) {
 }
 
 fn Staff.add_rest(edit self, quavers: Size) {
+  claim @notes() == (old self).notes()
+
   var left = quavers
   while left > 0 {
     part = min(left, @room_in_beat())
