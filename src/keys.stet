@@ -1,5 +1,4 @@
 // Chooses the key, and spells each pitch as ABC does in that key.
-import cli
 import ./melody { Figure }
 import ./tuning { Accidental, Tuning }
 
@@ -13,8 +12,13 @@ pub table Key | title: Str | sharps: Str | flats: Str {
   b_flat      | "Bb"       | ""          | "BE"
 }
 
-Key is cli.Cli {
-  g as "G", d as "D", a as "A", c as "C", f as "F", b_flat as "Bb"
+pub Key is Shown {
+  fn text(self) -> Text { @title }
+}
+
+pub Key is FromText {
+  misfit = "must be G, D, A, C, F or Bb"
+  fn read(text: Str) -> Key? { Key.all.first_where(key => key.title == text) }
 }
 
 fn Key.signature(self, letter: u8) -> Accidental {

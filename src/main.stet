@@ -20,10 +20,10 @@ data Options {
   reference: ReferenceHertz?,  // the fiddle's A, if you know it (default: found from the notes)
   ornament_ms: Size = 70,      // a note that's shorter than this is an ornament
   frames: Bool,                // list each frame's pitch in place of the notes
-  tune_type: TuneType?,        // write the notes down in ABC, as this type of tune
+  tune_type: TuneType?,        // write the tune in ABC, as a reel, hornpipe, jig or slip-jig
   quaver_ms: QuaverMs?,        // with --abc, a quaver's length (default: found from the notes)
   pickup: Size?,               // with --abc, the quavers before the first bar line (default: 0)
-  key: Key?,                   // with --abc, the key (default: found from the notes)
+  key: Key?,                   // with --abc, G, D, A, C, F or Bb (default: found from the notes)
 }
   where tune_type is none or not frames, "--abc can't be used with --frames",
     tune_type is not none or quaver_ms is none, "--quaver-ms needs --abc",

@@ -298,6 +298,8 @@ test "a bad value or mix of ABC's options exits with 2, and names the option" wi
   with_tool(() => {
     for (options, named) in [
       ("--abc polka", "--abc"),
+      ("--abc slip_jig", "--abc"),
+      ("--abc reel --key b_flat", "--key"),
       ("--abc reel --frames", "--frames"),
       ("--abc reel --key E", "--key"),
       ("--abc reel --quaver-ms 49", "--quaver-ms"),

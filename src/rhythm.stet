@@ -9,6 +9,15 @@ pub table TuneType | title: Str | beat: Int | beats: Int | late_triplet: Int | i
   slip_jig         | "slip jig" | 3         | 3          | 1                 | false
 }
 
+pub TuneType is Shown {
+  fn text(self) -> Text { @title.replace(" ", "-") }
+}
+
+pub TuneType is FromText {
+  misfit = "must be reel, hornpipe, jig or slip-jig"
+  fn read(text: Str) -> TuneType? { TuneType.all.first_where(known => "{known}" == text) }
+}
+
 pub fn TuneType.bar(self) -> Int { @beats * @beat }
 
 const min_quaver_ms = 50
