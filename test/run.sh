@@ -34,6 +34,12 @@ test "$(grep -c ornament out)" = 990
 test "$(grep -c ' main  ' out)" = 2640
 expect_text out '600.600  unpitched'
 
+# The same ten minutes in ABC. Each phrase is a bar, and its 11 notes are all in the comments.
+python3 "$demo/phrase.py" 330 | "$PROGRAM" --rate 44100 --abc reel > out
+test "$(grep -oF 'A~B2"^+35"c e{a}fe2 |' out | wc -l)" -eq 329
+test "$(grep '^% [0-9]' out | tr , '\n' | wc -l)" -eq 3630
+expect_text out 'A~B2"^+35"c e{a}fe |]'
+
 # A reel of 33 seconds with 8 seconds of pause at each end, over a hum at 100 and 200 Hz.
 pause() { awk 'BEGIN { for (n = 0; n < 8 * 44100; n++) print 0 }'; }
 { pause; python3 "$demo/phrase.py" 18; pause; } \
