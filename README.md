@@ -56,9 +56,13 @@ four cores, and 900 MB.
 | `--reference HZ` | The fiddle's A, if you know it. Give it for one that's over a quarter tone from 440. |
 | `--ornament-ms MS` | A note that's shorter than this is an ornament. It's 70, and a slow air may want 150. |
 | `--frames` | List each frame's pitch in place of the notes. |
+| `--abc TYPE` | Write the notes down in ABC, as a `reel`, `hornpipe`, `jig` or `slip-jig`. It can't go with `--frames`. |
+| `--quaver-ms MS` | With `--abc`, a quaver's length, from 50 to 2000. Otherwise it's found from the notes. |
+| `--pickup N` | With `--abc`, the quavers before the first bar line. It's 0, and has to be less than a bar. |
+| `--key KEY` | With `--abc`, one of G, D, A, C, F and Bb. Otherwise it's the one that fits the main notes best. |
 
-It exits with 1 for a bad list of samples, with 2 for a bad option or a file that can't be read, and
-with 3 if the output couldn't be written.
+It exits with 1 for a bad list of samples, or if `--abc` finds no main note. It exits with 2 for a
+bad option or a file that can't be read, and with 3 if the output couldn't be written.
 
 A brief, clear pitch that leads straight into a note one to five semitones below it is a cut. It's
 listed at its own pitch, whatever note came before it. Any other brief jump of an octave is usually
@@ -76,10 +80,39 @@ It follows one note at a time, so a double stop may come out unpitched, or as on
 room with much echo, quick ornaments can be lost or land in the wrong octave. One that's under 30 ms
 can be lost anywhere.
 
+## Writing the tune down
+
+    tmp/main --rate 44100 tmp/phrase.txt --abc reel --quaver-ms 130
+
+That prints the same notes in ABC notation:
+
+    X:1
+    T:Untitled
+    R:reel
+    M:4/4
+    L:1/8
+    Q:1/2=115
+    K:G
+    % Reference: A4 = 436.0 Hz (-16 cents from 440)
+    A2~B2- B"^+35"ce{a}f- | fe3 |]
+    % 0.105: A4 0, B4 0, D5 0, B4 0, A4 0, B4 0, C5 +35, E5 0, A5 0, F#5 -20, E5 0
+
+A roll is written as `~`, and other ornaments and slides as grace notes. A main note that's 25 cents
+or more out is marked with its cents. The comment under a line has the time of its first note, and
+each of the report's notes with its cents. NOTES.md has the exact rules.
+
+It's a first draft, with these limits:
+- **One run is one tune,** with one type, one key and one tempo. Cut a set into its tunes first.
+- **Lengths are a guess.** Each is rounded to whole quavers, apart from triplets, and the quaver is
+  taken from the median note. If that isn't a quaver, as in the short phrase above, give
+  `--quaver-ms`.
+- **A wrong length moves the later bar lines,** since they're counted from the first note, and not
+  heard. So does a wrong `--pickup`.
+
 ## What's proved
 
 The proofs begin at the measured frames, whatever those are, and end at the cells of the notes
-table. They cover the runs that finish, and don't rule out a crash.
+table, or at ABC's bars and note names. They cover the runs that finish, and don't rule out a crash.
 
 Frames and notes:
 - Notes never overlap, and notes and unpitched stretches together cover every frame exactly once.
@@ -112,7 +145,17 @@ Tuning:
 Printing:
 - The notes table has a row for each note or stretch, in order. Its times, kind, name and cents read
   back as exactly those, so the rows cover every frame once too.
-- A run that exits with 0 has printed its whole report.
+- A run that exits with 0 has printed its whole report, or its whole tune.
+
+ABC, before the bars are put into text:
+- The bars hold exactly the report's notes, once each and in order, as main notes, rolls and grace
+  notes. No ornament or slide is taken for a main note, and no main note for a grace note.
+- Whatever is taken for a roll is one: a main note, an ornament above, the note, an ornament below
+  and the note, with no gap over 30 ms.
+- Every bar but the last is exactly full, and a pickup is as long as was asked. The last is never
+  overfull.
+- A note's accidental, letter and octave read back as its pitch, given the key and the notes that
+  were spelled before it in the bar, whichever octaves an accidental is taken to reach.
 
 ## What's only tested
 
@@ -134,5 +177,10 @@ Printing:
   tunes over hums of 165 to 250 Hz.
 - **Reading the samples and the options, and the rest of the printing:** the columns, the hertz, the
   reference's line, the last table and `--frames`. Drawn reports are read back from their text.
+- **ABC's text,** with its ties, and that each bar's notes are spelled in order, afresh. Drawn tunes
+  are read back by ABC's rules, and have to give the report's notes and full bars.
+- **That every roll is found, and ABC's quaver, lengths, rests, triplets, key, marks and lines.**
+  Drawn tunes are compared with a plain model of the rules.
 
-All the test recordings are synthetic: it hasn't been tried on a real fiddle.
+All the test recordings are synthetic: it hasn't been tried on a real fiddle. Its ABC hasn't been
+tried in another ABC program.
