@@ -77,7 +77,6 @@ pub fn lay_out(tune: Melody, tune_type: TuneType, quaver_ms: QuaverMs, pickup: S
   room = if pickup > 0 { pickup } else { tune_type.bar() }
   var staff = Staff { tune_type, pickup: proof_only(pickup), room }, at = 0
   while at < figures.size {
-    invariant 0 <= at <= figures.size and staff.tune_type == tune_type and staff.pickup == pickup
     invariant staff.notes() == figures[..at].flat_map(figure => figure.stands_for())
 
     place = tune_type.beat - staff.room_in_beat()

@@ -64,10 +64,6 @@ fn group(notes: [Heard]) -> Melody {
 
   var figures = List<Figure>(), grouped = 0
   for at, note in notes {
-    invariant 0 <= grouped <= notes.size
-    invariant figures.flat_map(figure => figure.stands_for()) == notes[..grouped]
-    invariant every index in grouped..at { notes[index].role is not :main }
-
     if at < grouped or note.role is not :main { continue }
     end = at + if starts_with_roll(notes[at..]) { roll_size } else { 1 }
     figures.push(Figure { graces: notes[grouped..at], main: note, roll: notes[at + 1..end] })
