@@ -152,8 +152,8 @@ ABC, before the bars are put into text:
   notes. No ornament or slide is taken for a main note, and no main note for a grace note.
 - Whatever is taken for a roll is one: a main note, an ornament above, the note, an ornament below
   and the note, with no gap over 30 ms.
-- Every bar but the last is exactly full, and a pickup is as long as was asked. The last is never
-  overfull.
+- Every bar but the last is exactly full, and the last is never overfull. A triplet counts as two
+  quavers, and a pickup is full at the length that was asked for.
 - A note's accidental, letter and octave read back as its pitch, given the key and the notes that
   were spelled before it in the bar, whichever octaves an accidental is taken to reach.
 
