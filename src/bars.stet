@@ -1,6 +1,6 @@
 // Lays a melody out in beats and bars.
 import ./melody { Figure, Heard, Melody }
-import ./rhythm { Length, QuaverMs, TuneType }
+import ./rhythm { QuaverMs, TuneType }
 import ./tuning { Tuning }
 
 pub type Symbol =
