@@ -1,12 +1,13 @@
 # Notes
 
 ## Open questions
-- **Can a slide be "the note again" in a roll?** It's taken that it can. The report often lists a
-  roll's third and fifth notes as ornaments, so only their names are looked at. The notes above and
-  below have to be ornaments.
+- **What kind is a note that `--from` or `--to` cuts short?** It's taken to keep the kind and the
+  measured pitch of the whole note. So the last 20 ms of a main note are listed as a main note, and
+  not as an ornament that was never played. They count in the last table, and are a quaver in ABC.
 
 ## Rules that must always hold
 1. Notes never overlap, and notes and unpitched stretches together cover every frame exactly once.
+   With `--from` or `--to`, that's every frame of the part, and no frame outside it.
 2. A frame with no clear repetition is never given a pitch, not even to fill a gap in a note.
 3. A note's measured tuning is always kept beside its nearest note name.
 4. A moment's roughness doesn't throw a note into another octave, but a real leap is followed, even
@@ -22,6 +23,7 @@
 9. Read by ABC's rules, the tune that `--abc` prints has exactly the report's notes, in order and at
    the same pitches, with `~` standing for a roll.
 10. Every bar of that tune but the pickup and the last is exactly full.
+11. A part that's the whole recording gives the same answer as no `--from` or `--to`.
 
 ## Other rules that a user would notice
 - `--rate` has no default, since a wrong guess would misname every note.
@@ -79,7 +81,7 @@
   if it's brief and otherwise as a `slide`. One that falls away into a rest may end in a main note.
   A quaver with a wide vibrato that glides into the next note is now and then called a slide.
 - The reference is the one that the main notes agree with best. Long notes count for more, and G3,
-  D4, A4 and E5 count eight times, since they're the open strings. It's one value for the recording.
+  D4, A4 and E5 count eight times, since they're the open strings. It's one value for the part.
   One that they'd agree with better a cent further out, past the quarter tone, is a last resort.
 - The reference is looked for within a quarter tone of A = 440 Hz, so a fiddle that's tuned a
   semitone up has its notes named as they sound, unless `--reference` says otherwise.
@@ -92,10 +94,19 @@
 - A note is called sharp or flat if its median is 10 cents or more from its name. With an even
   number of notes, the median is the sharper of the middle two.
 
+### In a part
+- `--from` and `--to` are rounded halves up, so 0.0025 is 0.005. `.5` and `1e2` are numbers too.
+- The recording's end is the end of its last frame, so `--from` can be that frame's start.
+- Notes are found in the whole recording, and then cut to the part. So the loud playing, a hum, and
+  the note that an echo follows or a cut leads into may all be outside the part.
+- A note that crosses an edge counts toward the reference only for its time inside the part.
+- In ABC, a roll that loses any of its five notes at an edge is written as the notes that are left.
+
 ### In ABC
 - A roll is a main note, an ornament above, the note again, an ornament below and the note again,
   with no gap over 30 ms. Pitches are compared by name, and the earliest roll is taken first. It
-  counts as one main note, with `~` and its first cents.
+  counts as one main note, with `~` and its first cents. "The note again" may be of any kind, even a
+  slide.
 - Other ornaments and slides are grace notes, before the next main note, or else after the last.
 - A main note's time runs to the next one's start, or the last's to its own end. Grace notes that
   lead into it, with no gap over 30 ms, start it.
