@@ -5,6 +5,7 @@ import system
 import ./abc
 import ./frames
 import ./keys { Key }
+import ./parts { Part }
 import ./pitch
 import ./report
 import ./rhythm { QuaverMs, TuneType }
@@ -54,7 +55,8 @@ fn read_recording(options: Options) -> Recording {
 fn report_on(recording: Recording, options: Options) -> Text {
   analyzed = frames.analyze(recording)
   if options.frames { return report.frame_list(track.follow(analyzed)) }
-  found = transcription.transcribe(analyzed, settings_from(options))
+  part = Part { start: 0, end: analyzed.size }
+  found = transcription.transcribe(analyzed, part, settings_from(options))
   tune_type = options.tune_type else return report.full(found)
   abc.write(found, abc.Style {
     tune_type,

@@ -2,6 +2,7 @@
 import ./bowing
 import ./frames { Frame, frame_ms }
 import ./hum
+import ./parts { Part }
 import ./pitch { Pitch }
 import ./ringing
 import ./roughness
@@ -61,7 +62,11 @@ spec fn are_in_tune(events: [Event], fiddle: Int) -> Bool {
   }
 }
 
-pub fn transcribe(frames: [Frame], settings: Settings) -> Transcription {
+// Lists the part. Its notes are found in the whole recording, since a hum may show itself only
+// elsewhere, and what's left of a main note at an edge would pass for an ornament.
+pub fn transcribe(frames: [Frame], part: Part, settings: Settings) -> Transcription {
+  require part.end <= frames.size
+
   // Each frame is in exactly one note or unpitched stretch, and those are in order.
   claim every frame in 0..frames.size { result.events.count(event => event.covers(frame)) == 1 }
   claim every event in result.events { event.start < event.end <= frames.size }
@@ -150,11 +155,12 @@ pub fn transcribe(frames: [Frame], settings: Settings) -> Transcription {
   }
 
   pitches = note_pitches(frames)
-  all = spans.divide(pitches)
-  reference = settings.reference else reference_from(all, pitches, settings.ornament_ms)
+  tiles = spans.divide(pitches)
+  all = part.spans_among(tiles)
+  reference = settings.reference else reference_from(all, part, pitches, settings.ornament_ms)
   events = all.map(span => Event {
-    start: span.start,
-    end: span.end,
+    start: part.trim(span).start,
+    end: part.trim(span).end,
     note: span.pitch.map(measured => Note {
       tuning: Tuning(measured, reference else panic("any note gives a reference")),
       role: role_of(span, pitches, settings.ornament_ms),
@@ -261,7 +267,8 @@ proof fn covered_once(events: [Event], frame: Int) {
 }
 
 // Only a main note is aimed at a pitch, so the others count only if there's nothing else to go by.
-fn reference_from(all: [Span], pitches: [Pitch?], ornament_ms: Int) -> Reference? {
+// A note counts only for its time in the part, or another tune's long last note could outweigh it.
+fn reference_from(all: [Span], part: Part, pitches: [Pitch?], ornament_ms: Int) -> Reference? {
   claim (result is none) == every span in all { span.pitch is none }
   claim if result is some(found) { -50 <= found <= 50 }
   claim every fiddle in -50..50 {
@@ -270,7 +277,8 @@ fn reference_from(all: [Span], pitches: [Pitch?], ornament_ms: Int) -> Reference
 
   mains =
     all.filter(span => span.pitch is not none and role_of(span, pitches, ornament_ms) is :main)
-  tuning.find_reference(if mains.is_empty() { all } else { mains })
+  witnesses = if mains.is_empty() { all } else { mains }
+  tuning.find_reference(witnesses.map(span => part.trim(span)))
 }
 
 fn role_of(span: Span, pitches: [Pitch?], ornament_ms: Int) -> Role {
