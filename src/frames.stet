@@ -10,7 +10,7 @@ import ./yin { Dip }
 // Short enough that the quickest cut lasts for several frames.
 pub const frame_ms = 5
 
-const frames_per_second = 1000 / frame_ms
+pub const frames_per_second = 1000 / frame_ms
 
 // 90 dB. What the filter leaves under this share of the power is only rounding and interpolation.
 const rounding_share = 1e-9

@@ -5,7 +5,7 @@ import system
 import ./abc
 import ./frames
 import ./keys { Key }
-import ./parts { Part }
+import ./parts { Seconds }
 import ./pitch
 import ./report
 import ./rhythm { QuaverMs, TuneType }
@@ -18,6 +18,8 @@ import ./tuning
 data Options {
   file: cli.FileOrDash?,       // a text list of samples (default: standard input)
   rate: Rate,                  // samples a second, such as 44100
+  from: Seconds = 0.0,         // transcribe from this time on
+  to: Seconds?,                // stop just before this time (default: the end)
   reference: ReferenceHertz?,  // the fiddle's A, if you know it (default: found from the notes)
   ornament_ms: Size = 70,      // a note that's shorter than this is an ornament
   frames: Bool,                // list each frame's pitch in place of the notes
@@ -36,6 +38,8 @@ data Options {
 Options is cli.Cli {
   file as "FILE"
   rate as "-r --rate HZ"
+  from as "--from SECONDS"
+  to as "--to SECONDS"
   reference as "--reference HZ"
   ornament_ms as "--ornament-ms MS"
   tune_type as "--abc TYPE"
@@ -54,8 +58,8 @@ fn read_recording(options: Options) -> Recording {
 
 fn report_on(recording: Recording, options: Options) -> Text {
   analyzed = frames.analyze(recording)
-  if options.frames { return report.frame_list(track.follow(analyzed)) }
-  part = Part { start: 0, end: analyzed.size }
+  part = parts.between(options.from, options.to, analyzed.size)
+  if options.frames { return report.frame_list(track.follow(analyzed), part) }
   found = transcription.transcribe(analyzed, part, settings_from(options))
   tune_type = options.tune_type else return report.full(found)
   abc.write(found, abc.Style {
@@ -99,8 +103,15 @@ fn main() -> u8 {
     }
   }
 
-  output = report_on(recording, options) catch abc.NoMainNote(_) {
-    return report_error(1, "no main note was found, so there's no tune to write down")
+  output = report_on(recording, options) catch e {
+    return match e {
+      parts.NoFrames(_) => report_error(
+        2,
+        "the part has no frames: --from must be before --to and the recording's end",
+      )
+      abc.NoMainNote(_) =>
+        report_error(1, "no main note was found, so there's no tune to write down")
+    }
   }
 
   io.with_stdout(add => add(output)) catch e {

@@ -2,6 +2,7 @@
 import unicode
 import ./frames { frame_ms }
 import ./intonation { Placement }
+import ./parts { Part }
 import ./pitch { Pitch }
 import ./transcription { Event, Transcription }
 import ./tuning { Reference }
@@ -98,11 +99,11 @@ fn placement_table(placements: [Placement]) -> Text {
   unicode.format_table(rows, [:left, :right, :right, :right, :right, :left])
 }
 
-// One line for each frame, with its start and its pitch, for a plot or a closer look.
-pub fn frame_list(pitches: [Pitch?]) -> Text {
+// One line for each frame of the part, with its start and its pitch, for a plot or a closer look.
+pub fn frame_list(pitches: [Pitch?], part: Part) -> Text {
   var out = "seconds\thertz\n"
-  for at, found in pitches {
-    shown = if found is some(measured) { hertz_text(measured) } else { "-" }
+  for at in part.start..part.end {
+    shown = if pitches[at] is some(measured) { hertz_text(measured) } else { "-" }
     out.add("{seconds_text(at)}\t{shown}\n")
   }
 

@@ -31,7 +31,8 @@ test "each note is listed with its name, its cents and its frequency" {
     """
 }
 
-expect frame_list([none, 6900, 6908]) == "seconds\thertz\n0.000\t-\n0.005\t440.0\n0.010\t442.0\n"
+expect frame_list([none, 6900, 6908], Part { start: 0, end: 3 })
+  == "seconds\thertz\n0.000\t-\n0.005\t440.0\n0.010\t442.0\n"
 
 type Length = Int where 1 <= it <= 1_000_000
 
@@ -57,15 +58,20 @@ test "any transcription can be read back from its report" (
   }
 }
 
-test "the frame list has a line for each frame, with its time and its pitch" (
-  pitches: List<Pitch?>,
+test "the frame list has a line for each frame of the part, with its time and its pitch" (
+  before: List<Pitch?>,
+  first: Pitch?,
+  rest: List<Pitch?>,
+  after: List<Pitch?>,
 ) {
-  text = frame_list(pitches)
+  pitches = [first] + rest
+  part = Part { start: before.size, end: before.size + pitches.size }
+  text = frame_list(before + pitches + after, part)
   lines = text.lines()
   expect lines.size == pitches.size + 1
   for at, found in pitches {
     (time, some(shown)) = lines[at + 1].cut('\t') else panic("there are two columns")
-    expect listings.read_ms(time) == 5 * at
+    expect listings.read_ms(time) == 5 * (before.size + at)
     if found is some(measured) {
       expect shown.to_float() is some(hertz) and listings.is_at(hertz, measured)
     } else {
