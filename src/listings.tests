@@ -50,14 +50,14 @@ pub fn is_at(hertz: F64, cents: Int) -> Bool {
   (hertz - 440.0 * (F64(cents - 6900) / 1200.0).exp2()).abs() <= 0.0501
 }
 
-// Rules 1 and 3, on the page: the rows run from 0 to the end with no gap and no overlap, and each
-// note's name, its cents and the reference come to the frequency beside them.
-pub fn Listing.expect_sound(self, total_ms: Int) {
+// Rules 1 and 3, on the page: the rows run from the start to the end with no gap and no overlap,
+// and each note's name, its cents and the reference come to the frequency beside them.
+pub fn Listing.expect_sound(self, end_ms: Int, start_ms: Int = 0) {
   if @reference_cents is some(cents) {
     expect @reference_hertz is some(hertz) and is_at(hertz, 6900 + cents)
   }
 
-  var now_ms = 0
+  var now_ms = start_ms
   for row in @rows {
     expect row.start_ms == now_ms and row.end_ms > now_ms
     now_ms = row.end_ms
@@ -67,5 +67,5 @@ pub fn Listing.expect_sound(self, total_ms: Int) {
       and is_at(note.hertz, cents + 100 * note.number + note.cents)
   }
 
-  expect now_ms == total_ms
+  expect now_ms == end_ms
 }

@@ -501,3 +501,53 @@ test "a bad time or a part with no frames exits with 2, and names the option" wi
     }
   })
 }
+
+// What the tool prints for a telephone recording, which it has to accept.
+fn printed(options: Str, samples: Str) -> Text {
+  result = run_command("-r 8000 {options}", input: samples)
+  expect result.exit_code == 0 and result.stderr == ""
+  result.stdout
+}
+
+test "a part that's the whole recording changes no answer" with scenarios {
+  tape = takes.samples("D4:130 A4:130 E5:30 C5@35:230 A4:101", 434.0)
+  with_tool(() => {
+    for options in ["", "--frames", "--abc reel"] {
+      whole = printed(options, tape)
+      for times in ["--from 0", "--to 0.625", "--from 0.002 --to 0.623", "--to 1e300"] {
+        expect printed("{options} {times}", tape) == whole
+      }
+    }
+  })
+}
+
+test "a roll that loses a note at an edge is written as the notes that are left" with scenarios {
+  tape = takes.samples("B4:160 D5:30 B4:100 A4:30 B4:100")
+  with_tool(() => {
+    expect printed("--abc reel --quaver-ms 140 --from 0.02", tape).contains("\n~B3 |]\n")
+    expect printed("--abc reel --quaver-ms 140 --from 0.17", tape).contains("\n\{d}B\{A}B |]\n")
+  })
+}
+
+test "any part lists the whole tape's rows and frames, as far as its edges" (
+  tune: Tune,
+  one: u16,
+  other: u16,
+) with scenarios {
+  tape = Tune { ..tune, recorder: :telephone }.played().text()
+  with_tool(() => {
+    frame_lines = printed("--frames", tape).lines().map(line => "{line}\n")
+    (a, b) = (Int(one) % (frame_lines.size - 1), Int(other) % (frame_lines.size - 1))
+    (from_ms, to_ms) = (5 * min(a, b), 5 * max(a, b) + 5)
+    times = "--from {F64(from_ms) / 1000.0} --to {F64(to_ms) / 1000.0}"
+    expect printed("--frames {times}", tape)
+      == frame_lines[0] + frame_lines[1 + from_ms / 5..1 + to_ms / 5].join("")
+
+    listing = listings.read(printed(times, tape))
+    listing.expect_sound(to_ms, start_ms: from_ms)
+    reached = listings.read(printed("", tape)).rows
+      .filter(row => row.end_ms > from_ms and row.start_ms < to_ms)
+    expect listing.rows.map(row => (row.end_ms, copy row.kind, row.note?.hertz))
+      == reached.map(row => (min(row.end_ms, to_ms), copy row.kind, row.note?.hertz))
+  })
+}
