@@ -27,8 +27,22 @@ fn nearest_edge(seconds: Seconds, frame_count: Size) -> Size {
   if before < frame_count and seconds >= halfway { before + 1 } else { before }
 }
 
+pub spec fn Part.overlaps(self, span: Span) -> Bool {
+  max(span.start, @start) < min(span.end, @end)
+}
+
 // The spans that have a frame in the part. The first and the last may reach outside it.
 pub fn Part.spans_among(self, all: [Span]) -> [Span] {
+  proved require spans.tile(all, all.last()?.end else 0), @end <= (all.last()?.end else 0)
+
+  claim every span in result { @overlaps(span) and all.has(span) }
+  claim every span in all {
+    if @overlaps(span) { result.has(span) }
+  }
+
+  claim result.size > 0 and result[0].start <= @start and result[result.size - 1].end >= @end
+  claim every at in 1..result.size { result[at - 1].end == result[at].start }
+
   first = all.partition_point(span => span.end <= @start)
   all[first..all.partition_point(span => span.start < @end)]
 }

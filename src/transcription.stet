@@ -28,6 +28,16 @@ pub data Settings {
 
 pub spec fn Event.covers(self, frame: Int) -> Bool { @start <= frame < @end }
 
+// The event is all that the part holds of the span, and has that span's pitch.
+spec fn Event.is_cut_from(self, span: Span, part: Part) -> Bool {
+  @start == max(span.start, part.start)
+    and @end == min(span.end, part.end)
+    and @note?.tuning.measured == span.pitch
+}
+
+// The whole recording's notes and unpitched stretches, whichever part is listed.
+spec fn whole_spans(frames: [Frame]) -> [Span] { spans.divide(note_pitches(frames)) }
+
 spec fn Transcription.has_note_in(self, start: Int, end: Int) -> Bool {
   any event in @events {
     event.note is not none and event.start < end and start < event.end
@@ -67,10 +77,19 @@ spec fn are_in_tune(events: [Event], fiddle: Int) -> Bool {
 pub fn transcribe(frames: [Frame], part: Part, settings: Settings) -> Transcription {
   require part.end <= frames.size
 
-  // Each frame is in exactly one note or unpitched stretch, and those are in order.
-  claim every frame in 0..frames.size { result.events.count(event => event.covers(frame)) == 1 }
-  claim every event in result.events { event.start < event.end <= frames.size }
+  // Each frame of the part is in exactly one note or unpitched stretch, and those are in order. No
+  // other frame is in any.
+  claim every frame in part.start..part.end {
+    result.events.count(event => event.covers(frame)) == 1
+  }
+
+  claim every event in result.events { part.start <= event.start < event.end <= part.end }
   claim every at in 1..result.events.size { result.events[at - 1].end == result.events[at].start }
+
+  // They're the whole recording's, as far as the part's edges.
+  claim every event in result.events {
+    any span in whole_spans(frames) { event.is_cut_from(span, part) }
+  }
 
   // No note takes in a frame that doesn't repeat clearly.
   claim every event in result.events {
@@ -89,45 +108,58 @@ pub fn transcribe(frames: [Frame], part: Part, settings: Settings) -> Transcript
   // A note's name and cents come from a pitch that was measured in it, and the reported reference.
   claim every event in result.events {
     if event.note is some(note) {
-      note.tuning.reference == result.reference and any frame in event.start..event.end {
-        frames[frame].repeats_clearly_at(note.tuning.measured)
+      note.tuning.reference == result.reference and any span in whole_spans(frames) {
+        event.is_cut_from(span, part) and any frame in span.start..span.end {
+          frames[frame].repeats_clearly_at(note.tuning.measured)
+        }
       }
     }
   }
 
-  // The ornaments are just the notes that are shorter than the limit, at 5 ms a frame.
+  // The ornaments are just the notes whose whole length is under the limit, at 5 ms a frame.
   claim every event in result.events {
     if event.note is some(note) {
-      (note.role is :ornament) == (5 * (event.end - event.start) < settings.ornament_ms)
+      any span in whole_spans(frames) {
+        event.is_cut_from(span, part)
+          and (note.role is :ornament) == (5 * (span.end - span.start) < settings.ornament_ms)
+      }
     }
   }
 
   // A note that holds its pitch is never a slide.
   claim every event in result.events {
     if event.note?.role == :slide {
-      not spans.is_steady(note_pitches(frames), event.start, event.end)
+      any span in whole_spans(frames) {
+        event.is_cut_from(span, part)
+          and not spans.is_steady(note_pitches(frames), span.start, span.end)
+      }
     }
   }
 
-  // A note's pitch is the median of its frames'.
+  // A note's pitch is the median of all its frames'.
   claim every event in result.events {
     if event.note is some(note) {
-      spans.is_median(note.tuning.measured, note_pitches(frames)[event.start..event.end])
+      any span in whole_spans(frames) {
+        event.is_cut_from(span, part)
+          and spans.is_median(note.tuning.measured, note_pitches(frames)[span.start..span.end])
+      }
     }
   }
 
   // A steady pitch is listed if it lasts for 25 ms, or for 15 ms with no pitch on either side.
-  claim every start in 0..frames.size {
+  claim every start in part.start..=part.end - 5 {
     if spans.is_steady(note_pitches(frames), start, start + 5) {
       result.has_note_in(start, start + 5)
     }
   }
 
-  claim every start in 0..frames.size {
+  claim every start in 0..part.end {
     every end in start + 3..=frames.size {
-      if spans.stands_alone(note_pitches(frames), start, end) {
+      if end > part.start and spans.stands_alone(note_pitches(frames), start, end) {
         any event in result.events {
-          event.note is not none and event.start == start and event.end == end
+          event.note is not none
+            and event.start == max(start, part.start)
+            and event.end == min(end, part.end)
         }
       }
     }
@@ -135,14 +167,16 @@ pub fn transcribe(frames: [Frame], part: Part, settings: Settings) -> Transcript
 
   // Whatever else is played, 75 ms of a plain pitch gives a note, unless its middle is hushed.
   claim every start in 0..frames.size {
-    if is_plain_note(frames, start) { result.has_note_in(start + 5, start + 10) }
+    if is_plain_note(frames, start) and part.start <= start + 5 and start + 10 <= part.end {
+      result.has_note_in(start + 5, start + 10)
+    }
   }
 
   // A reference that's given is the one that's used. Otherwise any note gives one near 440 Hz.
   claim if settings.reference is not none {
     result.reference == settings.reference
   } else if result.reference is some(found) {
-    -50 <= found <= 50 and result.has_note_in(0, frames.size)
+    -50 <= found <= 50 and result.has_note_in(part.start, part.end)
   }
 
   // If the notes are all in tune with a fiddle, however that's tuned, none is shown sharp or flat.
@@ -167,8 +201,19 @@ pub fn transcribe(frames: [Frame], part: Part, settings: Settings) -> Transcript
     }),
   })
 
-  prove every frame in 0..frames.size { events.count(event => event.covers(frame)) == 1 } by {
-    covered_once(events, frame)
+  prove every at, span in all { events[at].is_cut_from(span, part) }
+  prove every span in tiles {
+    if part.overlaps(span) {
+      any event in events { event.is_cut_from(span, part) }
+    }
+  }
+
+  prove every at, span in all {
+    if events[at].note?.role == :slide { not spans.is_steady(pitches, span.start, span.end) }
+  }
+
+  prove every frame in part.start..part.end { events.count(event => event.covers(frame)) == 1 } by {
+    covered_once(events, part.start, frame)
   }
 
   prove every fiddle in -50..50 {
@@ -253,22 +298,24 @@ proof fn small_moves_are_steady(pitches: [Pitch?], start: Int) {
   claim spans.is_steady(pitches, start, start + 5)
 }
 
-// Events that follow each other from frame 0 cover each frame up to their end once.
-proof fn covered_once(events: [Event], frame: Int) {
-  require frame >= 0
+// Events that follow each other from `start` cover each frame from there up to their end once.
+proof fn covered_once(events: [Event], start: Int, frame: Int) {
+  require frame >= start
   require every at, event in events {
-    event.start < event.end and event.start == if at == 0 { 0 } else { events[at - 1].end }
+    event.start < event.end and event.start == if at == 0 { start } else { events[at - 1].end }
   }
 
   claim events.count(event => event.covers(frame))
-    == if frame < (events.last()?.end else 0) { 1 } else { 0 }
+    == if frame < (events.last()?.end else start) { 1 } else { 0 }
 
-  if not events.is_empty() { covered_once(events[..events.size - 1], frame) }
+  if not events.is_empty() { covered_once(events[..events.size - 1], start, frame) }
 }
 
 // Only a main note is aimed at a pitch, so the others count only if there's nothing else to go by.
 // A note counts only for its time in the part, or another tune's long last note could outweigh it.
 fn reference_from(all: [Span], part: Part, pitches: [Pitch?], ornament_ms: Int) -> Reference? {
+  proved require every span in all { part.overlaps(span) }
+
   claim (result is none) == every span in all { span.pitch is none }
   claim if result is some(found) { -50 <= found <= 50 }
   claim every fiddle in -50..50 {
