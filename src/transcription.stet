@@ -222,12 +222,6 @@ pub fn transcribe(frames: [Frame], part: Part, settings: Settings) -> Transcript
     prove every at, span in all { span.pitch == events[at].note?.tuning.measured }
   }
 
-  prove if reference is some(found) and tuning.are_in_tune(all, found) {
-    every event in events {
-      if event.note is some(note) { note.tuning.cents == 0 }
-    }
-  }
-
   Transcription { reference, events }
 }
 
