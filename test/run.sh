@@ -40,6 +40,13 @@ test "$(grep -oF 'A~B2"^+35"c e{a}fe2 |' out | wc -l)" -eq 329
 test "$(grep '^% [0-9]' out | tr , '\n' | wc -l)" -eq 3630
 expect_text out 'A~B2"^+35"c e{a}fe |]'
 
+# The last phrase but one of those ten minutes, which begins at 328 * 1.82 s.
+python3 "$demo/phrase.py" 330 | "$PROGRAM" --rate 44100 --from 596.96 --to 598.78 > out
+test "$(grep -c ornament out)" = 3
+test "$(grep -c ' main  ' out)" = 8
+expect_text out '596.960  597.065  unpitched'
+expect_text out '598.680  598.780  unpitched'
+
 # A reel of 33 seconds with 8 seconds of pause at each end, over a hum at 100 and 200 Hz.
 pause() { awk 'BEGIN { for (n = 0; n < 8 * 44100; n++) print 0 }'; }
 { pause; python3 "$demo/phrase.py" 18; pause; } \
