@@ -53,6 +53,8 @@ four cores, and 900 MB.
 | Option | |
 |-|-|
 | `--rate HZ` | Samples a second, from 8000 to 768000. It's required. |
+| `--from SECONDS` | Transcribe from this time on, such as `95` or `95.25`. It's rounded to the nearest 5 ms. |
+| `--to SECONDS` | Stop just before this time, rounded in the same way. A time past the end means the end. |
 | `--reference HZ` | The fiddle's A, if you know it. Give it for one that's over a quarter tone from 440. |
 | `--ornament-ms MS` | A note that's shorter than this is an ornament. It's 70, and a slow air may want 150. |
 | `--frames` | List each frame's pitch in place of the notes. |
@@ -62,7 +64,8 @@ four cores, and 900 MB.
 | `--key KEY` | With `--abc`, one of G, D, A, C, F and Bb. Otherwise it's the one that fits the main notes best. |
 
 It exits with 1 for a bad list of samples, or if `--abc` finds no main note. It exits with 2 for a
-bad option or a file that can't be read, and with 3 if the output couldn't be written.
+bad option, a part with no frames or a file that can't be read, and with 3 if the output couldn't be
+written.
 
 A brief, clear pitch that leads straight into a note one to five semitones below it is a cut. It's
 listed at its own pitch, whatever note came before it. Any other brief jump of an octave is usually
@@ -102,20 +105,61 @@ or more out is marked with its cents. The comment under a line has the time of i
 each of the report's notes with its cents. NOTES.md has the exact rules.
 
 It's a first draft, with these limits:
-- **One run is one tune,** with one type, one key and one tempo. Cut a set into its tunes first.
+- **One run is one tune,** with one type, one key and one tempo. Take each tune from a set with
+  `--from` and `--to`.
 - **Lengths are a guess.** Each is rounded to whole quavers, apart from triplets, and the quaver is
   taken from the median note. If that isn't a quaver, as in the short phrase above, give
   `--quaver-ms`.
 - **A wrong length moves the later bar lines,** since they're counted from the first note, and not
   heard. So does a wrong `--pickup`.
 
+## Taking one tune from a set
+
+Say that a tape has a jig, and then a reel from 95.25 to 190 seconds, with the fiddle retuned
+between them. A run on the whole tape shows the pauses between tunes as long unpitched rows. Then
+take each tune by itself:
+
+    tmp/main --rate 44100 tape.txt --to 95.25 --abc jig
+    tmp/main --rate 44100 tape.txt --from 95.25 --to 190 --abc reel
+
+The reference, the last table, and ABC's quaver and key come from that part's notes alone, and
+`--frames` lists only its frames. Times still count from the tape's start. To try it, take a piece
+of the phrase above:
+
+    tmp/main --rate 44100 tmp/phrase.txt --from 1 --to 1.5
+
+That prints:
+
+    Reference: A4 = 436.0 Hz (-16 cents from 440)
+
+    Notes
+    start    end  kind       note  cents  hertz
+    1.000  1.025  main       E5        0  653.2
+    1.025  1.035  unpitched
+    1.035  1.055  ornament   A5        0  871.9
+    1.055  1.060  unpitched
+    1.060  1.320  main       F#5     -20  724.8
+    1.320  1.500  main       E5        0  653.2
+
+    How the player places each main note
+    note  times  cents  flattest  sharpest  placed
+    E5        2      0         0         0  centered
+    F#5       1    -20       -20       -20  flat
+
+A note that crosses an edge is listed as far as the edge, with the kind and the pitch of the whole
+note. So the first E5 here is still a main note. The whole tape is measured each time, since that's
+how its hum and its loud playing are known, so a part takes as long as the whole tape does.
+
 ## What's proved
 
-The proofs begin at the measured frames, whatever those are, and end at the cells of the notes
-table, or at ABC's bars and note names. They cover the runs that finish, and don't rule out a crash.
+The proofs begin at the measured frames and the part of them that's to be listed, whatever those
+are, and end at the cells of the notes table, or at ABC's bars and note names. They cover the runs
+that finish, and don't rule out a crash. A note is only promised where it's inside the part.
 
 Frames and notes:
-- Notes never overlap, and notes and unpitched stretches together cover every frame exactly once.
+- Notes never overlap, and notes and unpitched stretches together cover every frame of the part
+  exactly once, and no frame outside it. They're the whole recording's, cut at the part's edges,
+  and the rules below on a note's length, kind and pitch are about the whole note.
 - A frame that wasn't measured to repeat clearly has no pitch, and is in no note.
 - The search finds the cheapest path, by the program's own costs.
 - A pitch that's plain for 60 ms is followed, in all but its first and last 25 ms, whatever is on
@@ -139,12 +183,12 @@ Tuning:
 - Each note keeps the median of its frames' pitches, beside its nearest note. That note, the cents
   and the reference add up to exactly that pitch.
 - A reference that's given is the one that's used. Any other is within a quarter tone of 440 Hz.
-- If none is given, and the notes are all whole semitones apart, each is shown as 0 cents, however
-  the fiddle is tuned.
+- If none is given, and the part's notes are all whole semitones apart, each is shown as 0 cents,
+  however the fiddle is tuned, and whatever is on the rest of the tape.
 
 Printing:
 - The notes table has a row for each note or stretch, in order. Its times, kind, name and cents read
-  back as exactly those, so the rows cover every frame once too.
+  back as exactly those, so the rows cover just the part's frames, once each.
 - A run that exits with 0 has printed its whole report, or its whole tune.
 
 ABC, before the bars are put into text:
@@ -175,6 +219,10 @@ ABC, before the bars are put into text:
 - **That a note's ringing is left out,** and that soft playing is listed at the right pitch.
 - **That a real hum is measured as one long, faint note, and doesn't move the reference,** on drawn
   tunes over hums of 165 to 250 Hz.
+- **Which frames `--from` and `--to` name,** on drawn times at and beside each half, and that a part
+  that's the whole recording changes no answer.
+- **That a part's reference is its own,** when its notes aren't exactly in tune. Each of two drawn
+  tunes on one tape has to come out against its own tuning.
 - **Reading the samples and the options, and the rest of the printing:** the columns, the hertz, the
   reference's line, the last table and `--frames`. Drawn reports are read back from their text.
 - **ABC's text,** with its ties, and that each bar's notes are spelled in order, afresh. Drawn tunes
