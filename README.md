@@ -155,41 +155,54 @@ how its hum and its loud playing are known, so a part takes as long as the whole
 The proofs begin at the measured frames and the part of them that's to be listed, whatever those
 are, and end at the cells of the notes table, or at ABC's bars and note names. They cover the runs
 that finish, and don't rule out a crash. A note is only promised where it's inside the part.
+Measuring the sound is only tested, and so is putting the proved pieces together into one report or
+tune.
 
 Frames and notes:
 - Notes never overlap, and notes and unpitched stretches together cover every frame of the part
   exactly once, and no frame outside it. They're the whole recording's, cut at the part's edges,
   and the rules below on a note's length, kind and pitch are about the whole note.
-- A frame that wasn't measured to repeat clearly has no pitch, and is in no note.
+- A frame that wasn't measured to repeat clearly has no pitch, and is in no note. A sound that's
+  40 dB quieter than the loud playing is measured as not repeating.
 - The search finds the cheapest path, by the program's own costs.
 - A pitch that's plain for 60 ms is followed, in all but its first and last 25 ms, whatever is on
   either side. Plain means that it's both the highest clear pitch and the search's favorite in each
-  frame, and moves under 10 cents a frame. After 75 ms there's a note there, however soft it is,
-  unless a frame in its middle 25 ms is hushed.
-- A hushed frame is hum, a change of bow, ringing or echo. A change of bow is a dip in loudness
-  inside one note. Ringing or echo is over within a quarter of a second of an earlier note, and is
-  15 dB quieter at that note's own pitch, or 24 dB quieter at a harmonic, or 24 dB quieter and under
-  70 ms. Two of its frames may be louder or later.
-- No note has a frame of hum, by the rule above, and no frame that was measured as loud is hum.
-  Joining the faint frames into notes, to see which last a second, is only tested.
-- The frames that are taken from the path and given their own pitch are exactly those of a cut: 10
-  to 65 ms, leading straight into the path's next note, 60 to 549 cents below.
-- A tracked frame loses its pitch before notes are made only where it's hushed, or if the path held
-  it off its own pitch. Of what's left, a pitch that's steady for 25 ms always gives a note. One of
-  15 ms or more with no pitch on either side is exactly one note.
-- The ornaments are exactly the notes that are shorter than the limit. A steady note is no slide.
+  frame, and moves under 10 cents a frame. If it lasts 75 ms, there's a note there, unless a frame
+  in its middle 25 ms is hushed.
+- A frame is only hushed, which takes its pitch away, if it's one of these:
+  - Hum.
+  - A change of bow, which is a dip in loudness inside one note.
+  - Ringing or echo, which is over within a quarter of a second of an earlier note. It's 15 dB
+    quieter at that note's own pitch, or 24 dB quieter at a harmonic, or 24 dB quieter and under
+    70 ms. Two of its frames may be louder or later.
+- Once a hum is found, no faint sound within a semitone of it is in any note. No frame that was
+  measured as loud is taken for hum. Finding a hum is only tested, and a steady one can be missed,
+  as when there's hiss with it. It's then listed as notes, and can move the reference.
+- A cut's frames get their own pitch, whatever the search chose, and no other frames do. A cut is 10
+  to 65 ms of a pitch that leads straight into the search's next note, 60 to 549 cents below.
+- After the search, a frame loses its pitch only if it's hushed, or if the search held it away from
+  its highest clear pitch. Of what's left, wherever a pitch is steady for 25 ms, there's a note.
+  Steady means that no two frames are 60 cents apart. A steady pitch of 15 ms or more with no pitch
+  on either side is exactly one note.
+- The ornaments are exactly the notes that are shorter than `--ornament-ms`. A steady note is never
+  called a slide.
+
+Where these say that there's a note, it may be part of the note beside it, and have that one's name.
+Telling slurred notes apart is only tested, and with a vibrato, a step of a semitone can be lost.
 
 Tuning:
 - Each note keeps the median of its frames' pitches, beside its nearest note. That note, the cents
   and the reference add up to exactly that pitch.
 - A reference that's given is the one that's used. Any other is within a quarter tone of 440 Hz.
-- If none is given, and the part's notes are all whole semitones apart, each is shown as 0 cents,
-  however the fiddle is tuned, and whatever is on the rest of the tape.
+- If none is given, and the part's notes are measured as whole semitones apart, to the cent, each is
+  shown as 0 cents, however the fiddle is tuned, and whatever is on the rest of the tape. Real
+  playing is never so exact. For that the reference is only tested, and so is whether the notes are
+  named in the right semitone.
 
 Printing:
 - The notes table has a row for each note or stretch, in order. Its times, kind, name and cents read
   back as exactly those, so the rows cover just the part's frames, once each.
-- A run that exits with 0 has printed its whole report, or its whole tune.
+- A run that exits with 0 has printed all the text that it made, and nothing else.
 
 ABC, before the bars are put into text:
 - The bars hold exactly the report's notes, once each and in order, as main notes, rolls and grace
