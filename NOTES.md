@@ -1,9 +1,7 @@
 # Notes
 
 ## Open questions
-- **What kind is a note that `--from` or `--to` cuts short?** It's taken to keep the kind and the
-  measured pitch of the whole note. So the last 20 ms of a main note are listed as a main note, and
-  not as an ornament that was never played. They count in the last table, and are a quaver in ABC.
+None.
 
 ## Rules that must always hold
 1. Notes never overlap, and notes and unpitched stretches together cover every frame exactly once.
@@ -99,6 +97,8 @@
 - The recording's end is the end of its last frame, so `--from` can be that frame's start.
 - Notes are found in the whole recording, and then cut to the part. So the loud playing, a hum, and
   the note that an echo follows or a cut leads into may all be outside the part.
+- A note that an edge cuts short keeps the whole note's kind and pitch. So the last 20 ms of a main
+  note count in the last table, and are a quaver in ABC.
 - A note that crosses an edge counts toward the reference only for its time inside the part.
 - In ABC, a roll that loses any of its five notes at an edge is written as the notes that are left.
 
