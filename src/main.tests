@@ -551,3 +551,80 @@ test "any part lists the whole tape's rows and frames, as far as its edges" (
       == reached.map(row => (min(row.end_ms, to_ms), copy row.kind, row.note?.hertz))
   })
 }
+
+test "a hum that hiss or its own harmonics break up isn't listed as notes" with scenarios {
+  (hum, hiss): (List<(F64, F64)>, F64) = each(
+    ([(100.0, 0.03), (200.0, 0.03)], 0.012),
+    ([(60.0, 0.133), (120.0, 0.067), (240.0, 0.04)], 0.0),
+    ([(100.0, 0.02), (300.0, 0.03)], 0.022),
+  )
+  var player = Player(8000)
+  player.rest(1500)
+  for note in [74.0, 78.0, 79.0] { player.play(note, 300) }
+  player.rest(1500)
+  for (hertz, volume) in hum { player.add_hum(hertz, volume) }
+  player.add_hiss(hiss, 1)
+  expect_printed("", player.text(), """
+    Reference: A4 = 440.0 Hz (0 cents from 440)
+
+    Notes
+    start    end  kind       note  cents  hertz
+    0.000  1.500  unpitched
+    1.500  1.795  main       D5        0  587.3
+    1.795  1.800  unpitched
+    1.800  2.100  main       F#5       0  740.0
+    2.100  2.400  main       G5        0  784.0
+    2.400  3.900  unpitched
+
+    How the player places each main note
+    note  times  cents  flattest  sharpest  placed
+    D5        1      0         0         0  centered
+    F#5       1      0         0         0  centered
+    G5        1      0         0         0  centered
+    """)
+}
+
+test "soft strokes, and a soft note with a scratch in it, aren't a broken hum" with scenarios {
+  var player = Player(8000)
+  player.rest(50)
+  player.play(74.0, 300)
+  player.rest(300)
+  for _ in 0..4 {
+    player.play_shaped(300, sounds.bowed, at => {
+      (57.0, 0.06 * min(0.3 + min(at, 300.0 - at) / 40.0, 1.0))
+    })
+  }
+
+  player.rest(100)
+  player.play_softly(64.0, 600, 26)
+  player.hiss(15, seed: 7, volume: 0.05)
+  player.play_softly(64.0, 585, 26)
+  player.rest(50)
+  expect_printed("", player.text(), """
+    Reference: A4 = 440.0 Hz (0 cents from 440)
+
+    Notes
+    start    end  kind       note  cents  hertz
+    0.000  0.050  unpitched
+    0.050  0.350  main       D5        0  587.3
+    0.350  0.655  unpitched
+    0.655  0.950  main       A3        0  220.0
+    0.950  0.955  unpitched
+    0.955  1.250  main       A3        0  220.0
+    1.250  1.255  unpitched
+    1.255  1.550  main       A3        0  220.0
+    1.550  1.555  unpitched
+    1.555  1.845  main       A3        0  220.0
+    1.845  1.950  unpitched
+    1.950  2.545  main       E4        0  329.6
+    2.545  2.565  unpitched
+    2.565  3.150  main       E4        0  329.6
+    3.150  3.200  unpitched
+
+    How the player places each main note
+    note  times  cents  flattest  sharpest  placed
+    A3        4      0         0         0  centered
+    E4        2      0         0         0  centered
+    D5        1      0         0         0  centered
+    """)
+}

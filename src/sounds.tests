@@ -40,9 +40,9 @@ pub fn Player.play_softly(edit self, note: F64, ms: Int, decibels: Int, harmonic
 
 pub fn Player.rest(edit self, ms: Int) { @samples.grow_by(@sample_count(ms), 0.0) }
 
-pub fn Player.hiss(edit self, ms: Int, seed: Int = 1) {
+pub fn Player.hiss(edit self, ms: Int, seed: Int = 1, volume: F64 = 1.0) {
   var rng = random.new(seed)
-  for _ in 0..@sample_count(ms) { @samples.push(F32(rng.normal())) }
+  for _ in 0..@sample_count(ms) { @samples.push(F32(volume * rng.normal())) }
 }
 
 // Adds a sine wave to all that has been played.
