@@ -3,7 +3,7 @@ import math
 import random
 import ./sounds { Player }
 import ./samples
-import ./tunes { Recorder, Stroke, Tone, Tune }
+import ./tunes { CutRise, Recorder, Stroke, Tone, Tune }
 
 fn heard(player: Player, ornament_ms: Int = 70) -> Transcription {
   analyzed = frames.analyze(player.recording())
@@ -775,6 +775,145 @@ test "any tune is written down as it was played, over a hum that's heard in a pa
   // Under a low note, a hum beats with it and really does bend its pitch, by up to about 7 cents.
   player.add_hum(F64(hertz), F64(volume) / 1000.0)
   expect heard(player).outline() == tune.outline()
+}
+
+type MainsHertz = Int where 50 <= it <= 60
+type Strength = Int where 0 <= it <= 9
+type HumHiss = Int where 0 <= it <= 25  // In thousandths.
+
+// The first seven harmonics of the mains, which together are 27 dB down, and a tape's hiss.
+data Mains { hertz: MainsHertz, strengths: [Strength; 7], hiss: HumHiss, seed: u16 }
+
+fn Player.add_mains(edit self, mains: Mains) {
+  total = F64(mains.strengths.sum(strength => strength * strength)).sqrt()
+  for at, strength in mains.strengths {
+    if strength > 0 {
+      @add_hum(F64((at + 1) * mains.hertz), 0.06 * F64(strength) / total)
+    }
+  }
+
+  @add_hiss(F64(mains.hiss) / 1000.0, mains.seed)
+}
+
+// Whether `--frames` would show a pitch that breaks off in most tenths of the first second, and no
+// frame there is 8 dB louder than another.
+fn comes_and_goes_evenly(player: Player) -> Bool {
+  analyzed = frames.analyze(player.recording())
+  powers = analyzed[10..210].map(frame => frame.power).sorted()
+  pitches = track.follow(analyzed)
+  tenths = pitches[10..210].chunks(20).list()
+  tenths.count(tenth => tenth.has(none) and tenth.any(found => found is not none)) >= 7
+    and powers[powers.size - 1] < 6.3 * powers[0]
+}
+
+test "no hum whose pitch keeps coming and going is a note, or moves the reference" (mains: Mains) {
+  set_time_limit(120s)
+  var player = Player(8000)
+  player.rest(1300)
+  player.append(played([(74.0, 200), (78.0, 200)], 8000))
+  player.add_mains(mains)
+  if not comes_and_goes_evenly(player) { return }
+
+  result = heard(player)
+  expect result.outline() == "D5 F#5" and result.reference == 0
+}
+
+test "a hum with any amount of hiss isn't a note, even in a short rest" {
+  set_time_limit(120s)
+  var player = Player(8000)
+  player.rest(1300)
+  player.play(74.0, 200)
+  player.rest(300)
+  player.play(78.0, 200)
+  hertz = each(100.0, 120.0)
+  player.add_hum(hertz, 0.03)
+  player.add_hum(2.0 * hertz, 0.03)
+  hiss = each(6..=24)
+  player.add_hiss(F64(hiss) / 1000.0, hiss)
+  result = heard(player)
+  expect result.outline() == "D5 F#5" and result.reference == 0
+}
+
+type FaintDecibels = Int where 22 <= it <= 34
+type SoftMs = Int where 130 <= it <= 300
+type StrokeDecibels = Int where 10 <= it <= 14
+type RestMs = Int where 10 <= it <= 60
+type ScratchMs = Int where 15 <= it <= 60
+
+// Ways to play one pitch again and again.
+type Repeat = strokes(StrokeDecibels) | rests(RestMs) | cuts(CutRise) | two_scratches(ScratchMs)
+
+test "soft playing isn't a hum, however it comes back to one pitch" (
+  note: tunes.FiddleNote,
+  decibels: FaintDecibels,
+  ms: SoftMs,
+  repeat: Repeat,
+) {
+  set_time_limit(120s)
+  volume = 10.0.pow(F64(-decibels) / 20.0)
+  var player = played([(86.0, 200)], 8000)
+  player.rest(300)
+
+  // Below C4, a soft second with no dip in it is taken for hum.
+  (pitch, count, length) = match repeat {
+    :two_scratches(_) => (F64(max(note, 60)), 3, 400)
+    else => (F64(note), 1200 / ms + 1, ms)
+  }
+
+  for stroke in 0..count {
+    if stroke > 0 {
+      match repeat {
+        :strokes(_) => {}
+        :rests(rest_ms) => player.rest(rest_ms)
+        :cuts(rise) => player.play_softly(pitch + F64(rise), 30, decibels)
+        :two_scratches(scratch_ms) => player.hiss(scratch_ms, stroke, volume)
+      }
+    }
+
+    dip = if repeat is :strokes(depth) { 10.0.pow(F64(-depth) / 20.0) } else { 1.0 }
+    player.play_shaped(length, sounds.bowed, at => {
+      (pitch, volume * min(dip + min(at, F64(length) - at) / 30.0, 1.0))
+    })
+  }
+
+  expect heard(player).notes().count(found => found.role is :main) == 1 + count
+}
+
+test "soft strokes don't add up to a hum where the bow changes under the 40 dB limit" {
+  var player = played([(86.0, 200)], 8000)
+  player.rest(300)
+  for _ in 0..10 {
+    player.play_shaped(130, sounds.bowed, at => {
+      (55.0, 0.02 * min(0.224 + min(at, 130.0 - at) / 30.0, 1.0))
+    })
+  }
+
+  expect heard(player).outline() == "D6" + " G3".repeat(10)
+}
+
+test "a hum isn't a note where it's measured an octave low, or wavers across the 40 dB limit" {
+  var player = Player(8000)
+  player.rest(1300)
+  player.append(played([(74.0, 200), (78.0, 200)], 8000))
+  player.add_mains(
+    each(
+      Mains { hertz: 60, strengths: [0, 0, 0, 2, 0, 1, 9], hiss: 6, seed: 5 },
+      Mains { hertz: 50, strengths: [7, 0, 0, 0, 0, 1, 0], hiss: 1, seed: 0 },
+    )
+  )
+  expect heard(player).outline() == "D5 F#5"
+}
+
+test "a soft last note that slowly dies away into hiss isn't a hum" {
+  decibels_a_second = each(4.0, 6.0, 9.0)
+  var player = played([(74.0, 300)], 8000)
+  player.rest(300)
+  player.play_shaped(3500, sounds.bowed, at => {
+    (67.0, 0.06 * 10.0.pow(-decibels_a_second * at / 20_000.0))
+  })
+
+  player.add_hiss(0.012, 1)
+  expect heard(player).outline().starts_with("D5 G4")
 }
 
 // In a rest a strong echo is all that sounds, so it may be listed. This leaves that out.
