@@ -1,7 +1,10 @@
 # Notes
 
 ## Open questions
-None.
+- **Is a faint, even second below C4 a hum if it has only a break or two?** It's taken to be one, as
+  it is with no break. So a long, very soft low note with a scratch in it is dropped.
+- **Are soft strokes a hum if only scratches part them, with no dip in loudness?** They sound just
+  like a pitch that comes and goes at an even level, so a second of them is taken for one.
 
 ## Rules that must always hold
 1. Notes never overlap, and notes and unpitched stretches together cover every frame exactly once.
@@ -14,10 +17,13 @@ None.
 6. A fiddle that's tuned high or low isn't reported as a player who plays sharp or flat.
 7. A cut's name doesn't depend on the note before it. A cut is a brief, clear pitch that leads
    straight into a note one to five semitones below it, and is never taken for roughness.
-8. Hum is never listed as a note, and never moves the reference. A recording with no hum loses no
-   note to that rule. A sound is faint if it's at least 20 dB quieter than the loud playing. A hum
-   is a second or more of one note below C4 that's faint all that time, and there may be several.
-   Anywhere in that recording, a faint sound within a semitone of one is hum, and not an ornament.
+8. Hum, broken or not, is never listed as a note, and never moves the reference. A recording with no
+   hum loses no note to that rule. A sound is faint if it's at least 20 dB quieter than the loud
+   playing. A hum is a second or more of one note below C4 that's faint all that time. So is a
+   second or more of faint sound at an even level in which one pitch, however high, keeps coming and
+   going. There may be several. Anywhere in that recording, a faint sound within a semitone of one
+   is hum, and not an ornament. Soft, repeated strokes stay notes, and so does a soft note at C4 or
+   above with no more than two breaks.
 9. Read by ABC's rules, the tune that `--abc` prints has exactly the report's notes, in order and at
    the same pitches, with `~` standing for a roll.
 10. Every bar of that tune but the pickup and the last is exactly full.
@@ -36,13 +42,18 @@ None.
 - The loud playing is the level that a twentieth of the clearly repeating frames reach. So a hum
   that's nearly all of a recording isn't faint. Levels are measured after the filter, which favors
   low notes by up to 8 dB. Only the 24 dB of an echo at a harmonic are measured before it.
-- A flat C4 isn't hum. A hum has to be nearer to B3 than to C4 at A = 440 Hz, which is under 254 Hz,
+- A flat C4 isn't below C4. That means nearer to B3 than to C4 at A = 440 Hz, which is under 254 Hz,
   whatever the reference.
 - The false note that can follow a fade into hum is kept, since dropping it could lose a soft leap.
 - A hum's pitch is its median, and so is a faint sound's. So a soft note with a vibrato is kept or
   dropped whole. A louder note loses only the frames in which it's faint.
-- An unpitched frame or a change of bow ends a hum, as it does a note. Wavering across the 40 dB
-  limit doesn't, since a hum is looked for down to 43 dB.
+- A hum is looked for down to 43 dB, since it may waver across the 40 dB limit.
+- A pitch keeps coming and going if it comes back three times, or once below C4. Returns within
+  100 ms count as one, and coming back from under the 40 dB limit counts too.
+- A level is even if the quietest frame of every 20 ms is within 3 dB of one level, and its first
+  half is within 1.5 dB of its second. So a rest, a change of bow or a fade ends a broken hum.
+- So does a note of another pitch, unless it's hissy and either the hum measured an octave low, or
+  under 70 ms and within a semitone of it. All of a broken hum is unpitched, with any such notes.
 - A steady whine that the rule on hum doesn't reach is a note, and counts toward the reference.
 - A note's ringing or echo is over within a quarter of a second of it. It's 15 dB quieter at the
   note's own pitch, or 24 dB quieter at an octave, a twelfth or a higher harmonic, or 24 dB quieter

@@ -2,27 +2,35 @@
 //
 // Sound can't always tell hum from soft playing. But a hum shows itself in a long pause, and its
 // pitch then gives it away in the short rests too.
+import ./bowing
+import ./broken_hum
 import ./frames { Frame }
 import ./pitch { Pitch, semitone }
 import ./spans { Span }
 
 // A second.
-const min_hum_frames = 200
+pub const min_hum_frames = 200
 
 // From here on, a pitch is nearer to C4 than to B3.
-const pitch_limit = 6000 - semitone / 2
+pub const pitch_limit = 6000 - semitone / 2
 
-// The rule, in numbers of its own. The frame is in a faint sound that's within a semitone of a hum,
-// which is a faint sound below C4 that lasts for a second.
-pub spec fn is_in_hum(at: Int, faint: [Span]) -> Bool {
-  any sound in faint {
-    sound.start <= at < sound.end and sound.pitch is some(heard) and any long in faint {
-      long.pitch is some(hum)
-        and hum < 5950
-        and long.end - long.start >= 200
-        and (heard - hum).abs() <= 100
-    }
+// The rule, in numbers of its own. The frame is in a broken hum, or in a faint sound that's within
+// a semitone of any hum.
+pub spec fn is_in_hum(at: Int, faint: [Span], broken: [Span]) -> Bool {
+  are_in(at, broken) or any sound in faint {
+    sound.start <= at < sound.end and is_near_hum(sound, faint, broken)
   }
+}
+
+// An unbroken hum is a faint sound below C4 that lasts for a second.
+spec fn is_near_hum(sound: Span, faint: [Span], broken: [Span]) -> Bool {
+  heard = sound.pitch else return false
+  (any long in faint {
+    long.pitch is some(hum)
+      and hum < 5950
+      and long.end - long.start >= 200
+      and (heard - hum).abs() <= 100
+  }) or any long in broken { long.pitch is some(hum) and (heard - hum).abs() <= 100 }
 }
 
 pub spec fn are_in(at: Int, sounds: [Span]) -> Bool {
@@ -38,13 +46,15 @@ pub fn faint_sounds(pitches: [Pitch?], frames: [Frame]) -> List<Span> {
     if frames[at].is_faint { pitches[at] else frames[at].lost_pitch } else { none }
   })
 
-  spans.divide(faint, 1)
+  // A soft stroke's change of bow may be under that limit, where it wasn't looked for.
+  spans.divide(bowing.part_repeated_notes(faint, frames), 1)
 }
 
-// Returns the stretches that are hum, in order.
+// Returns the stretches that are hum, in the order in which they end.
 pub fn find(pitches: [Pitch?], frames: [Frame]) -> List<Span> {
+  spec sounds = faint_sounds(pitches, frames)
   claim every at in 0..frames.size {
-    are_in(at, result) == is_in_hum(at, faint_sounds(pitches, frames))
+    are_in(at, result) == is_in_hum(at, sounds, broken_hum.find(sounds, frames))
   }
 
   // However long or low a note is, none of it is hum while it's loud.
@@ -53,8 +63,18 @@ pub fn find(pitches: [Pitch?], frames: [Frame]) -> List<Span> {
   }
 
   faint = faint_sounds(pitches, frames)
-  hums = faint.filter(is_hum)
-  faint.filter(sound => hums.any(hum => are_near(sound, hum)))
+  broken = broken_hum.find(faint, frames)
+  hums = faint.filter(is_hum) + broken
+  prove every sound in faint {
+    hums.any(hum => are_near(sound, hum)) == is_near_hum(sound, faint, broken)
+  }
+
+  var stretches = faint.filter(sound => hums.any(hum => are_near(sound, hum)))
+
+  // A broken hum's gaps are hum too, since the next search may find a pitch in them.
+  stretches.extend(broken)
+  prove every at in 0..frames.size { are_in(at, stretches) == is_in_hum(at, faint, broken) }
+  stretches.sorted_by(stretch => stretch.end)
 }
 
 fn is_hum(faint: Span) -> Bool {

@@ -1,9 +1,10 @@
 // Frames in a row, and the pitch that the path gave them.
-data Part { pitch: Pitch?, count: Size, is_faint: Bool }
+data Part { pitch: Pitch?, count: Size, is_faint: Bool, power: F64 = 1.0 }
 
 fn faint(pitch: Pitch, count: Size) -> Part { Part { pitch, count, is_faint: true } }
 fn loud(pitch: Pitch, count: Size) -> Part { Part { pitch, count, is_faint: false } }
 fn gap(count: Size) -> Part { Part { pitch: none, count, is_faint: true } }
+fn rest(count: Size) -> Part { Part { ..gap(count), power: 0.1 } }
 
 // The pitch and the number of frames of each note that's left.
 fn left(parts: [Part]) -> List<(Int, Int)> {
@@ -11,8 +12,8 @@ fn left(parts: [Part]) -> List<(Int, Int)> {
   frames = parts.flat_map(part => {
     List.filled(part.count, Frame {
       dips: [],
-      power: 1.0,
-      full_power: 1.0,
+      power: part.power,
+      full_power: part.power,
       is_faint: part.is_faint,
     })
   })
@@ -32,9 +33,40 @@ test "a hum is a second of one note below C4, and is faint all that time" {
   expect left([faint(5950, 200)]) == [(5950, 200)]
   expect left([faint(5535, 199)]) == [(5535, 199)]
   expect left([faint(5535, 150), loud(5535, 1), faint(5535, 150)]) == [(5535, 301)]
-  expect left([faint(5535, 150), gap(1), faint(5535, 150)]) == [(5535, 150), (5535, 150)]
+  expect left([faint(5535, 150), rest(1), faint(5535, 150)]) == [(5535, 150), (5535, 150)]
   expect left([faint(5535, 150), faint(5600, 150)]) == [(5535, 150), (5600, 150)]
   expect left(wavering(5535, 10)) == []
+}
+
+// That many sounds of one pitch, with that between each and the next.
+fn repeated(sound: Part, between: Part, count: Size) -> List<Part> {
+  List.filled_by(2 * count - 1, at => if at % 2 == 0 { sound } else { between })
+}
+
+test "a second at an even level is a hum if its pitch breaks off three times, or once below C4" {
+  expect left(repeated(faint(6400, 47), gap(4), 4)) == []
+  expect left(repeated(faint(6400, 46), gap(5), 4)).size == 4
+  expect left(repeated(faint(6400, 100), gap(4), 3)).size == 3
+  expect left(repeated(faint(5949, 150), gap(1), 2)) == []
+  expect left(repeated(faint(5950, 150), gap(1), 2)).size == 2
+}
+
+test "flickers at one scratch are one break" {
+  scratch: List<Part> = [gap(2), faint(6400, 1), gap(2), faint(6400, 1), gap(2)]
+  note: List<Part> = [faint(6400, 100)]
+  expect left(note + scratch + note + scratch + note).size == 3
+}
+
+test "a pitch that comes and goes isn't a hum if it's loud, dips or has other notes between" {
+  expect left(repeated(loud(6400, 30), gap(4), 9)).size == 9
+  expect left(repeated(faint(6400, 30), rest(4), 9)).size == 9
+  expect left(repeated(faint(6400, 30), faint(each(6200, 6700), 4), 9)).size == 17
+}
+
+test "a broken hum's pitch gives it away in the rest of the recording" {
+  hum = repeated(faint(6400, 30), gap(4), 9)
+  expect left(hum + [loud(6400, 40), faint(6500, 5), rest(1), faint(6501, 5)])
+    == [(6400, 40), (6501, 5)]
 }
 
 test "a faint sound within a semitone of any hum is dropped, before it or after it" {

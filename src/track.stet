@@ -78,7 +78,7 @@ pub spec fn is_amid_plain(frames: [Frame], at: Int) -> Bool {
   hold_plainly(frames, at - 5, at + 7) or hold_plainly(frames, at - 6, at + 6)
 }
 
-// `hum` has the stretches that are known to be hum, in order. They count as rests.
+// `hum` has the stretches that are known to be hum, ordered by their ends. They count as rests.
 pub fn follow(frames: [Frame], hum: [Span] = []) -> List<Pitch?> {
   claim result.size == frames.size
 

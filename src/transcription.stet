@@ -1,5 +1,6 @@
 // Turns a recording's frames into named main notes and ornaments.
 import ./bowing
+import ./broken_hum
 import ./frames { Frame, frame_ms }
 import ./hum
 import ./parts { Part }
@@ -58,7 +59,8 @@ spec fn is_hushed(frames: [Frame], at: Int) -> Bool {
 
 spec fn is_hum(frames: [Frame], at: Int) -> Bool {
   parted = bowing.part_repeated_notes(track.follow(frames), frames)
-  hum.is_in_hum(at, hum.faint_sounds(parted, frames))
+  faint = hum.faint_sounds(parted, frames)
+  hum.is_in_hum(at, faint, broken_hum.find(faint, frames))
 }
 
 // What the search finds, once it knows where any hum is.

@@ -898,6 +898,8 @@ test "a hum isn't a note where it's measured an octave low, or wavers across the
   player.add_mains(
     each(
       Mains { hertz: 60, strengths: [0, 0, 0, 2, 0, 1, 9], hiss: 6, seed: 5 },
+      Mains { hertz: 59, strengths: [0, 0, 0, 2, 0, 0, 9], hiss: 21, seed: 0 },
+      Mains { hertz: 50, strengths: [0, 9, 7, 1, 0, 2, 9], hiss: 7, seed: 33_839 },
       Mains { hertz: 50, strengths: [7, 0, 0, 0, 0, 1, 0], hiss: 1, seed: 0 },
     )
   )
