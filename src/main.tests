@@ -1,5 +1,6 @@
 // These tests run the real main on a simulated machine.
 import server/scenarios { CommandResult, run_command, start_command }
+import ./lines { Wave, hold }
 import ./listings { Listing }
 import ./sounds { Player }
 import ./takes
@@ -626,5 +627,22 @@ test "soft strokes, and a soft note with a scratch in it, aren't a broken hum" w
     A3        4      0         0         0  centered
     E4        2      0         0         0  centered
     D5        1      0         0         0  centered
+    """)
+}
+
+test "a vibrato doesn't hide a quaver that's 90 cents from the notes around it" with scenarios {
+  moves = [hold(79.0, 260), hold(78.1, 130), hold(79.0, 260)]
+  played = lines.slurred(moves, 30, Wave { lingers: true })
+  expect_printed("--reference 440 --abc reel --quaver-ms 130", played.text(), """
+    X:1
+    T:Untitled
+    R:reel
+    M:4/4
+    L:1/8
+    Q:1/2=115
+    K:G
+    % Reference: A4 = 440.0 Hz (0 cents from 440)
+    g2fg- g |]
+    % 0.050: G5 0, F#5 +10, G5 0
     """)
 }

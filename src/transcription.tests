@@ -1,6 +1,7 @@
 // These tests go all the way from sound to notes.
 import math
 import random
+import ./lines { SlideShape }
 import ./sounds { Player }
 import ./samples
 import ./tunes { CutRise, Recorder, Stroke, Tone, Tune }
@@ -456,18 +457,6 @@ test "a slow slide of a tone isn't a main note of its own" {
   notes = heard(player).notes()
   expect notes.map(note => note.role) == [:slide, :main]
   expect notes[1].tuning.name() == "F#5" and notes[1].tuning.cents == 0
-}
-
-type SlideShape = straight | eased | slowing | hastening
-
-// The share of the way that's left, when that share of the time has gone.
-fn SlideShape.left(self, time: F64) -> F64 {
-  match self {
-    :straight => 1.0 - time
-    :eased => (1.0 + (math.pi * time).cos()) / 2.0
-    :slowing => (1.0 - time) * (1.0 - time)
-    :hastening => 1.0 - time * time
-  }
 }
 
 // Slides that many semitones up to the note, and holds it for 450 ms.

@@ -1,0 +1,60 @@
+// Makes recordings of slurred playing, with slides and a vibrato. It uses none of the program's
+// arithmetic.
+import math { pi, tau }
+import ./sounds { Player }
+
+pub type SlideShape = straight | eased | slowing | hastening
+
+// The share of the way that's left, when that share of the time has gone.
+pub fn SlideShape.left(self, time: F64) -> F64 {
+  match self {
+    :straight => 1.0 - time
+    :eased => (1.0 + (pi * time).cos()) / 2.0
+    :slowing => (1.0 - time) * (1.0 - time)
+    :hastening => 1.0 - time * time
+  }
+}
+
+// The finger moves from one pitch to another, which are MIDI numbers.
+pub data Move { from: F64, to: F64, ms: Int, shape: SlideShape = :straight }
+
+pub fn hold(note: F64, ms: Int) -> Move { Move { from: note, to: note, ms } }
+
+pub type VibratoTenthsOfHertz = Int where 50 <= it <= 80
+pub type Degrees = Int where 0 <= it < 360
+
+// The shape of a vibrato, apart from its width. One that lingers is at its center for two fifths
+// of the time.
+pub data Wave {
+  tenths_of_hertz: VibratoTenthsOfHertz = 60,
+  phase: Degrees = 0,
+  lingers: Bool = false,
+}
+
+fn Wave.swing(self, ms: F64) -> F64 {
+  sine = (tau * (ms * F64(@tenths_of_hertz) / 10_000.0 + F64(@phase) / 360.0)).sin()
+  if @lingers { 2.5 * (sine - sine.clamp(-0.6, 0.6)) } else { sine }
+}
+
+// Plays the moves in one bow at 8000 samples a second, between rests of 50 ms, with a vibrato of
+// that many cents each way.
+pub fn slurred(
+  moves: [Move],
+  vibrato: Int = 0,
+  wave: Wave = Wave {},
+  harmonics: [F64] = sounds.bowed,
+) -> Player {
+  var player = Player(8000), start_ms = 50
+  player.rest(50)
+  for move in moves {
+    player.play_shaped(move.ms, harmonics, at => {
+      note = move.to + (move.from - move.to) * move.shape.left(at / F64(move.ms))
+      (note + F64(vibrato) / 100.0 * wave.swing(F64(start_ms) + at), 1.0)
+    })
+
+    start_ms += move.ms
+  }
+
+  player.rest(50)
+  player
+}
