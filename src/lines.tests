@@ -23,8 +23,8 @@ pub fn hold(note: F64, ms: Int) -> Move { Move { from: note, to: note, ms } }
 pub type VibratoTenthsOfHertz = Int where 50 <= it <= 80
 pub type Degrees = Int where 0 <= it < 360
 
-// The shape of a vibrato, apart from its width. One that lingers is at its center for two fifths
-// of the time.
+// The shape of a vibrato, apart from its width. One that lingers is at its center for a third of
+// the time.
 pub data Wave {
   tenths_of_hertz: VibratoTenthsOfHertz = 60,
   phase: Degrees = 0,
@@ -32,8 +32,11 @@ pub data Wave {
 }
 
 fn Wave.swing(self, ms: F64) -> F64 {
-  sine = (tau * (ms * F64(@tenths_of_hertz) / 10_000.0 + F64(@phase) / 360.0)).sin()
-  if @lingers { 2.5 * (sine - sine.clamp(-0.6, 0.6)) } else { sine }
+  turns = ms * F64(@tenths_of_hertz) / 10_000.0 + F64(@phase) / 360.0
+  if not @lingers { return (tau * turns).sin() }
+
+  into_swing = turns.floor_mod(0.5)
+  (tau * (turns - into_swing + min(into_swing / 0.65, 0.5))).sin()
 }
 
 // Plays the moves in one bow at 8000 samples a second, between rests of 50 ms, with a vibrato of
@@ -44,7 +47,7 @@ pub fn slurred(
   wave: Wave = Wave {},
   harmonics: [F64] = sounds.bowed,
 ) -> Player {
-  var player = Player(8000), start_ms = 50
+  var player = Player(8000), start_ms = 0
   player.rest(50)
   for move in moves {
     player.play_shaped(move.ms, harmonics, at => {

@@ -632,7 +632,7 @@ test "soft strokes, and a soft note with a scratch in it, aren't a broken hum" w
 
 test "a vibrato doesn't hide a quaver that's 90 cents from the notes around it" with scenarios {
   moves = [hold(79.0, 260), hold(78.1, 130), hold(79.0, 260)]
-  played = lines.slurred(moves, 30, Wave { lingers: true })
+  played = lines.slurred(moves, 30, Wave { tenths_of_hertz: 65, lingers: true })
   expect_printed("--reference 440 --abc reel --quaver-ms 130", played.text(), """
     X:1
     T:Untitled
