@@ -71,6 +71,9 @@
 - A change of bow parts two notes of one pitch by one unpitched frame, where the sound is quietest.
 - Pitches that are less than 60 cents apart run together as one note, whose pitch is their median.
   If they're slurred, the blur between them can join pitches that are up to 80 cents apart.
+- A clean, slurred step of 90 cents or more, between notes of 130 ms or more, gives a main note on
+  each side, with a vibrato of up to 35 cents each way. A held note with such a vibrato is one note.
+  Clean means that the step is over within 15 ms.
 - A vibrato that swings 60 cents or more each way is listed as a run of notes.
 - A moment's roughness is up to about 55 ms in a note's middle, or 25 ms at either end, while the
   wave goes on repeating at the note's own pitch. A change so sudden or so strong that it stops

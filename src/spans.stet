@@ -5,6 +5,7 @@
 part proofs/spans
 
 import ./pitch { Pitch }
+import ./steps
 
 // Frames whose pitches are nearer than this belong to one note. That's wider than a vibrato's swing
 // from its center, and narrower than a tight semitone.
@@ -141,7 +142,7 @@ pub fn median(pitches: [Pitch?], start: Int, end: Int) -> Pitch {
   claim any frame in start..end { pitches[frame] == result }
   claim is_median(result, pitches[start..end])
 
-  measured = pitches[start..end].map(found => found else panic("a note's frames have pitches"))
+  measured = measured_in(pitches, start, end)
   ordered = measured.sorted()
   middle = ordered[measured.size / 2]
   proof middle_of_sorted(ordered)
@@ -155,10 +156,10 @@ data Piece { start: Size, end: Size, total: Int? }
 
 fn Piece.size(self) -> Int { @end - @start }
 
-// The pieces tile the frames before `end`, and a piece with a total has a pitch in every frame.
-spec fn are_pieces_of(pieces: [Piece], pitches: [Pitch?], end: Int) -> Bool {
-  (pieces.last()?.end else 0) == end and every at, piece in pieces {
-    piece.start == (if at == 0 { 0 } else { pieces[at - 1].end }) and piece.is_sound(pitches)
+// The pieces tile the frames from `start` up to `end`, and one with a total has a pitch in each.
+spec fn are_pieces_of(pieces: [Piece], pitches: [Pitch?], start: Int, end: Int) -> Bool {
+  (pieces.last()?.end else start) == end and every at, piece in pieces {
+    piece.start == (if at == 0 { start } else { pieces[at - 1].end }) and piece.is_sound(pitches)
   }
 }
 
@@ -172,28 +173,62 @@ spec fn Piece.is_sound(self, pitches: [Pitch?]) -> Bool {
     }
 }
 
-// They aren't one note, since one has no pitch or their means are too far apart.
-spec fn are_apart(first: Piece, second: Piece) -> Bool {
+// They aren't one note, since one has no pitch, or their means or their frames are too far apart.
+spec fn are_apart(first: Piece, second: Piece, pitches: [Pitch?]) -> Bool {
   (some(first_total), some(second_total)) = (first.total, second.total) else return true
   first.start >= first.end
     or second.start >= second.end
+    or not is_steady(pitches, first.start, second.end)
     or (first_total / (first.end - first.start) - second_total / (second.end - second.start)).abs()
       >= 60
 }
 
-// Each frame joins the piece before it if it's near that piece's mean, and the result may then join
-// the one before that. So a wide vibrato that strays from its note is taken back when it returns.
+// The frames between two steps are joined up by themselves first, so that a vibrato can't draw the
+// start of one note into the note before.
 fn steady_pieces(pitches: [Pitch?]) -> List<Piece> {
-  claim are_pieces_of(result, pitches, pitches.size)
-  claim every at in 1..result.size { are_apart(result[at - 1], result[at]) }
+  claim are_pieces_of(result, pitches, 0, pitches.size)
+  claim every at in 1..result.size { are_apart(result[at - 1], result[at], pitches) }
+
+  singles = List.filled_by(pitches.size, at => Piece { start: at, end: at + 1, total: pitches[at] })
+  var pieces = List<Piece>(), start = 0
+  for end in step_edges(pitches, join_up(singles, pitches)) {
+    invariant are_pieces_of(pieces, pitches, 0, start)
+
+    pieces.append(join_up(singles[start..end], pitches))
+    start = end
+  }
+
+  pieces.append(join_up(singles[start..], pitches))
+  join_up(pieces, pitches)
+}
+
+// If the frames part within one of a step even when they're all joined up together, it's put there.
+fn step_edges(pitches: [Pitch?], together: [Piece]) -> List<Int> {
+  steps.find(pitches).map(step => {
+    edge = together[together.partition_point(piece => piece.end < step - 1)].end
+    if edge <= step + 1 { edge } else { step }
+  })
+}
+
+// Each part joins the piece before it if it's near that piece's mean, and the result may then join
+// the one before that. So a wide vibrato that strays from its note is taken back when it returns.
+fn join_up(parts: [Piece], pitches: [Pitch?]) -> List<Piece> {
+  spec start = parts.first()?.start else 0
+  spec end = parts.last()?.end else 0
+  proved require are_pieces_of(parts, pitches, start, end)
+
+  claim are_pieces_of(result, pitches, start, end)
+  claim every at in 1..result.size { are_apart(result[at - 1], result[at], pitches) }
 
   var pieces = List<Piece>()
-  for at, found in pitches {
-    var piece = Piece { start: at, end: at + 1, total: found }
-    while pieces.last() is some(last) and joined(last, piece) is some(longer) {
-      invariant are_pieces_of(pieces, pitches, piece.start)
-      invariant piece.end == at + 1 and piece.is_sound(pitches)
-      invariant every i in 1..pieces.size { are_apart(pieces[i - 1], pieces[i]) }
+  for at, part in parts {
+    invariant are_pieces_of(pieces, pitches, start, if at == 0 { start } else { parts[at - 1].end })
+
+    var piece = part
+    while pieces.last() is some(last) and joined(last, piece, pitches) is some(longer) {
+      invariant are_pieces_of(pieces, pitches, start, piece.start)
+      invariant piece.end == part.end and piece.is_sound(pitches)
+      invariant every i in 1..pieces.size { are_apart(pieces[i - 1], pieces[i], pitches) }
 
       piece = longer
       _ = pieces.pop()
@@ -206,9 +241,33 @@ fn steady_pieces(pitches: [Pitch?]) -> List<Piece> {
 }
 
 // Returns the two pieces as one, if they're the same note.
-fn joined(first: Piece, second: Piece) -> Piece? {
+fn joined(first: Piece, second: Piece, pitches: [Pitch?]) -> Piece? {
   (some(first_total), some(second_total)) = (first.total, second.total) else return none
   step = (first_total / first.size() - second_total / second.size()).abs()
   if step >= min_step_cents { return none }
+  if step >= min_wavering_step_cents and are_parted_by_step(first, second, pitches) { return none }
   Piece { start: first.start, end: second.end, total: first_total + second_total }
+}
+
+// A quaver has only part of a slow vibrato's cycle, so two quavers' means can be this near.
+const min_wavering_step_cents = 40
+
+// 100 ms. Beside anything briefer, a jump may be only a bend where the bow changes.
+const min_wavering_frames = 20
+
+fn are_parted_by_step(first: Piece, second: Piece, pitches: [Pitch?]) -> Bool {
+  claim if result { not is_steady(pitches, first.start, second.end) }
+
+  min(first.size(), second.size()) >= min_wavering_frames
+    and steps.size_near(pitches, second.start) >= min_step_cents
+    and spread(measured_in(pitches, first.start, second.end)) >= min_step_cents
+}
+
+pub fn measured_in(pitches: [Pitch?], start: Int, end: Int) -> List<Pitch> {
+  pitches[start..end].map(found => found else panic("a note's frames have pitches"))
+}
+
+pub fn spread(cents: [Pitch]) -> Int {
+  (some(lowest), some(highest)) = (cents.min(), cents.max()) else panic("there are frames")
+  highest - lowest
 }

@@ -54,3 +54,16 @@ test "held pitches come back as the notes that they were" (tune: List<(Degree?, 
 
   expect divide(pitches) == expected
 }
+
+test "a step against a vibrato is found where it is, though the frames after it are near the mean" {
+  swing: List<Pitch?> = List.filled_by(52, at => {
+    center = if at < 26 { 7810 } else { 7900 }
+    Pitch.of(center - (try (35.0 * (tau * F64(at - 26) / 40.0).sin()).round().to_int()))
+  })
+
+  expect divide(swing).map(span => span.size()) == [26, 26]
+}
+
+test "a clean step of under 60 cents is still one note" {
+  expect outline(held(7841, 30) + held(7900, 31)) == [(0, 61, 7900)]
+}

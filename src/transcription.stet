@@ -8,6 +8,7 @@ import ./pitch { Pitch }
 import ./ringing
 import ./roughness
 import ./spans { Span }
+import ./steps
 import ./track
 import ./tuning { Reference, Tuning }
 
@@ -340,6 +341,7 @@ fn is_slide(span: Span, pitches: [Pitch?]) -> Bool {
   next = (pitches.get(span.end) else return false) else return false
   last = pitches[span.end - 1] else panic("a note's frames have pitches")
   if (next - last).abs() >= min_slide_cents { return false }
+  if steps.size_near(pitches, span.end) >= steps.min_cents { return false }
 
   third = span.size() / 3
   early = spans.median(pitches, span.start, span.start + third)

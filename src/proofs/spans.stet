@@ -18,8 +18,8 @@ spec fn piece_at(pieces: [Piece], frame: Int) -> Int {
 
 // Five frames hold two whole pieces of under three frames, and those would have been joined.
 proof fn steady_has_long_piece(pieces: [Piece], pitches: [Pitch?], start: Int) {
-  require are_pieces_of(pieces, pitches, pitches.size)
-  require every at in 1..pieces.size { are_apart(pieces[at - 1], pieces[at]) }
+  require are_pieces_of(pieces, pitches, 0, pitches.size)
+  require every at in 1..pieces.size { are_apart(pieces[at - 1], pieces[at], pitches) }
   require is_steady(pitches, start, start + 5)
 
   claim any piece in pieces {
@@ -41,8 +41,8 @@ proof fn steady_has_long_piece(pieces: [Piece], pitches: [Pitch?], start: Int) {
 }
 
 proof fn alone_is_one_piece(pieces: [Piece], pitches: [Pitch?], start: Int, end: Int) {
-  require are_pieces_of(pieces, pitches, pitches.size)
-  require every at in 1..pieces.size { are_apart(pieces[at - 1], pieces[at]) }
+  require are_pieces_of(pieces, pitches, 0, pitches.size)
+  require every at in 1..pieces.size { are_apart(pieces[at - 1], pieces[at], pitches) }
   require stands_alone(pitches, start, end)
 
   claim any piece in pieces {
@@ -59,7 +59,7 @@ proof fn steady_pieces_join(first: Piece, second: Piece, pitches: [Pitch?], star
   require is_steady(pitches, start, end), first.is_sound(pitches), second.is_sound(pitches)
   require start <= first.start, first.end == second.start, second.end <= end
 
-  claim not are_apart(first, second)
+  claim not are_apart(first, second, pitches)
 
   low = pitches[lowest_at(pitches, start, end)] else 0
   mean_is_within(first, pitches, low)
