@@ -1,6 +1,6 @@
 // These tests run the real main on a simulated machine.
 import server/scenarios { CommandResult, run_command, start_command }
-import ./lines { Wave, hold }
+import ./lines { Move, Wave, hold }
 import ./listings { Listing }
 import ./sounds { Player }
 import ./takes
@@ -645,4 +645,19 @@ test "a vibrato doesn't hide a quaver that's 90 cents from the notes around it" 
     g2fg- g |]
     % 0.050: G5 0, F#5 +10, G5 0
     """)
+}
+
+test "a slide with a vibrato isn't a main note, so a part with only that has no tune"
+    with scenarios {
+  var tape = Player(8000)
+  tape.rest(125)
+  moves = [hold(74.0, 300), Move { from: 76.0, to: 78.0, ms: 300 }, hold(78.0, 400)]
+  tape.append(lines.slurred(moves, 15, Wave { phase: 18 }))
+  with_tool(() => {
+    expect run_command("-r 8000 --from 0.5 --to 0.58 --abc jig", input: tape.text())
+      == CommandResult {
+        exit_code: 1,
+        stderr: "fiddle: no main note was found, so there's no tune to write down\n",
+      }
+  })
 }
