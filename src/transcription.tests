@@ -1,7 +1,7 @@
 // These tests go all the way from sound to notes.
 import math
 import random
-import ./lines { SlideShape, Wave, hold }
+import ./lines { Move, SlideShape, Wave, hold }
 import ./sounds { Player }
 import ./samples
 import ./tunes { CutRise, Recorder, Stroke, Tone, Tune }
@@ -439,7 +439,7 @@ type Slurs = List<Slur> where it.size <= 3
 
 // Expects a main note for each that's played, which is no further out than the vibrato takes it.
 fn expect_steps(note: Int, slurs: [Slur], vibrato: Int, wave: Wave, tone: Tone) {
-  var pitches: List<Int> = [100 * note], moves: List<lines.Move> = [hold(F64(note), 130)]
+  var pitches: List<Int> = [100 * note], moves: List<Move> = [hold(F64(note), 130)]
   for at, slur in slurs {
     pitches.push(pitches[at] + if slur.is_upward { slur.cents } else { -slur.cents })
     moves.push(hold(F64(pitches[at + 1]) / 100.0, slur.ms))
@@ -570,6 +570,62 @@ test "a note that's held before it slides away is still a main note" {
   player.play_shaped(300, sounds.bowed, at => (76.0 + 2.0 * min(at / 100.0, 1.0), 1.0))
   mains = heard(player).notes().filter(note => note.role is :main)
   expect mains.map(note => note.tuning.name()) == ["E5", "F#5"]
+}
+
+type SlightCents = Int where 0 <= it <= 15
+type QuickSlideMs = Int where 30 <= it <= 300
+
+// A slide of a tone.
+data Glide { ms: QuickSlideMs, shape: SlideShape, is_upward: Bool }
+
+// The glide, and 300 ms of the note that it arrives at.
+fn Glide.moves_from(self, note: Int) -> List<Move> {
+  to = F64(if @is_upward { note + 2 } else { note - 2 })
+  [Move { from: F64(note), to, ms: @ms, shape: @shape }, hold(to, 300)]
+}
+
+test "with a slight vibrato, a slide of a tone gives no main note before the one it arrives at" (
+  note: SlideNote,
+  glide: Glide,
+  vibrato: SlightCents,
+  wave: Wave,
+  follows_note: Bool,
+) {
+  for (ms, cents) in [(glide.ms, vibrato), (300, 15)] {
+    var moves = Glide { ..glide, ms }.moves_from(note)
+    arrival = moves[1].to
+    if follows_note { moves.insert(0, hold(F64(note + 5), 200)) }
+    mains = heard(lines.slurred(moves, cents, wave)).main_pitches()
+    expect mains.size == if follows_note { 2 } else { 1 }
+    expect (F64(mains[mains.size - 1]) - 100.0 * arrival).abs() <= 17.0
+  }
+}
+
+// Whether a note that's held for that long before the glide is a main note.
+fn stays_main(note: Int, ms: Int, glide: Glide, vibrato: Int, wave: Wave) -> Bool {
+  var moves = glide.moves_from(note)
+  moves.insert(0, hold(F64(note), ms))
+  heard(lines.slurred(moves, vibrato, wave)).notes()[0].role is :main
+}
+
+test "a note is main if it's held for 250 ms before it glides on, or for 130 with no vibrato" (
+  note: SlideNote,
+  glide: Glide,
+  vibrato: VibratoCents,
+  wave: Wave,
+) {
+  expect stays_main(note, 250, glide, vibrato, wave)
+  expect stays_main(note, 130, glide, 0, wave)
+}
+
+test "three in four quavers with a vibrato stay main notes, though they glide on" {
+  var kept = 0
+  for at in 0..100 {
+    glide = Glide { ms: 50 + 50 * (at % 5), shape: SlideShape.all[at % 4], is_upward: at % 3 == 0 }
+    if stays_main(74, 130, glide, 15, Wave { phase: 18 * (at / 5) }) { kept += 1 }
+  }
+
+  expect kept >= 75
 }
 
 test "a cut that's an octave or a twelfth above the note before it is listed at its own pitch" {
