@@ -91,7 +91,11 @@
   weak can seem to end in one.
 - A slide of a semitone is usually part of its note. A wider one is listed before it, as an ornament
   if it's brief and otherwise as a `slide`. One that falls away into a rest may end in a main note.
-  A quaver with a wide vibrato that glides into the next note is now and then called a slide.
+- With a vibrato of up to 15 cents each way, a slide of a tone in 300 ms or less gives no main note
+  before the one it arrives at. A note that's held for 250 ms before it glides on stays main, as
+  does a quaver of 130 ms with no vibrato.
+- A slide covers 60 cents or more, with its last third 25 cents on from its start, and runs into the
+  next note with no step. It's never within 4 cents for 110 ms, and gains 3 cents in every 120 ms.
 - The reference is the one that the main notes agree with best. Long notes count for more, and G3,
   D4, A4 and E5 count eight times, since they're the open strings. It's one value for the part.
   One that they'd agree with better a cent further out, past the quarter tone, is a last resort.

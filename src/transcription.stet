@@ -7,8 +7,8 @@ import ./parts { Part }
 import ./pitch { Pitch }
 import ./ringing
 import ./roughness
+import ./slides
 import ./spans { Span }
-import ./steps
 import ./track
 import ./tuning { Reference, Tuning }
 
@@ -327,33 +327,5 @@ fn reference_from(all: [Span], part: Part, pitches: [Pitch?], ornament_ms: Int) 
 
 fn role_of(span: Span, pitches: [Pitch?], ornament_ms: Int) -> Role {
   if span.size() * frame_ms < ornament_ms { return :ornament }
-  if is_slide(span, pitches) { :slide } else { :main }
-}
-
-// A slide moves at least this far from the middle third of its length to the last.
-const min_slide_cents = 30
-
-// It may move less from the first third, where the finger is still gathering speed.
-const min_start_cents = 12
-
-// Whether the pitch keeps moving one way, and runs on into the next note without a jump.
-fn is_slide(span: Span, pitches: [Pitch?]) -> Bool {
-  next = (pitches.get(span.end) else return false) else return false
-  last = pitches[span.end - 1] else panic("a note's frames have pitches")
-  if (next - last).abs() >= min_slide_cents { return false }
-  if steps.size_near(pitches, span.end) >= steps.min_cents { return false }
-
-  third = span.size() / 3
-  early = spans.median(pitches, span.start, span.start + third)
-  middle = spans.median(pitches, span.start + third, span.end - third)
-  late = spans.median(pitches, span.end - third, span.end)
-
-  // A sudden stop bends the last few frames, so there they don't show how far the pitch has gone.
-  following = pitches[span.end..].first_items(spans.min_note_frames)
-  goes_on = following.count(found => found is not none) == spans.min_note_frames
-  travel = (if goes_on { last } else { late }) - early
-  direction = travel.sign()
-  travel.abs() >= spans.min_step_cents
-    and direction * (middle - early) >= min_start_cents
-    and direction * (late - middle) >= min_slide_cents
+  if slides.is_slide(span, pitches) { :slide } else { :main }
 }
