@@ -661,3 +661,23 @@ test "a slide with a vibrato isn't a main note, so a part with only that has no 
       }
   })
 }
+
+test "sliding into a note doesn't make it flat" with scenarios {
+  moves = [hold(69.0, 300), Move { from: 77.0, to: 78.0, ms: 250 }, hold(78.0, 150)]
+  expect_printed("", lines.slurred(moves).text(), """
+    Reference: A4 = 440.0 Hz (0 cents from 440)
+
+    Notes
+    start    end  kind       note  cents  hertz
+    0.000  0.055  unpitched
+    0.055  0.345  main       A4        0  440.0
+    0.345  0.355  unpitched
+    0.355  0.750  main       F#5       0  740.0
+    0.750  0.800  unpitched
+
+    How the player places each main note
+    note  times  cents  flattest  sharpest  placed
+    A4        1      0         0         0  centered
+    F#5       1      0         0         0  centered
+    """)
+}
