@@ -628,6 +628,59 @@ test "most quavers with a vibrato stay main notes, though they glide on" {
   expect kept >= 70
 }
 
+type LeadInCents = Int where 50 <= it <= 200
+type LeadInMs = Int where 50 <= it <= 300
+type HoldMs = Int where 100 <= it <= 200
+
+test "a note that's slid into is tuned as it's held, and so is the fiddle" (
+  note: SlideNote,
+  placed: tunes.FingerCents,
+  cents: LeadInCents,
+  is_upward: Bool,
+  shape: SlideShape,
+  slide_ms: LeadInMs,
+  hold_ms: HoldMs,
+) {
+  pitch = 100 * note + placed
+  to = F64(pitch) / 100.0
+  from = to + F64(if is_upward { -cents } else { cents }) / 100.0
+  result = heard(lines.slurred([Move { from, to, ms: slide_ms, shape }, hold(to, hold_ms)]))
+  mains = result.main_pitches()
+  expect mains.size == 1 and (mains[0] - pitch).abs() <= 2
+  expect result.reference == mains[0] - 100 * note
+}
+
+test "a slid note keeps its held tuning when it falls away, or a part has only its slide" {
+  moves = [
+    Move { from: 77.0, to: 78.0, ms: 250 },
+    hold(78.0, 150),
+    Move { from: 78.0, to: 77.3, ms: 150 },
+  ]
+  player = lines.slurred(moves)
+  expect heard(player).main_pitches() == [7800]
+  expect heard_between(player, 60, 120).timed() == ["F#5 60-120 0"]
+}
+
+test "a slide counts toward the tuning if it's narrow, or the note isn't held after it" {
+  (from, hold_ms, expected) = each((77.62, 150, 7793), (77.0, 50, 7761))
+  player = lines.slurred([Move { from, to: 78.0, ms: 250 }, hold(78.0, hold_ms)])
+  expect heard(player).main_pitches() == [expected]
+}
+
+test "one swing of a slight vibrato isn't taken for the part that's held" (
+  vibrato: SlightCents,
+  wave: Wave,
+) {
+  player = lines.slurred([Move { from: 77.0, to: 78.0, ms: 80 }, hold(78.0, 800)], vibrato, wave)
+  [pitch] = heard(player).main_pitches() else panic("there's one main note")
+  expect (pitch - 7800).abs() <= 4
+}
+
+test "a note that's held and then drifts isn't tuned by where it ends" {
+  player = lines.slurred([hold(72.0, 300), Move { from: 72.0, to: 72.5, ms: 50 }, hold(72.5, 120)])
+  expect heard(player).main_pitches() == [7200]
+}
+
 test "a cut that's an octave or a twelfth above the note before it is listed at its own pitch" {
   (before, rest_ms, cut, after, expected, start, end) = each(
     (62.0, 0, 74, 71.0, "D4 (D5) B4", 27, 32),
