@@ -10,7 +10,8 @@
 1. Notes never overlap, and notes and unpitched stretches together cover every frame exactly once.
    With `--from` or `--to`, that's every frame of the part, and no frame outside it.
 2. A frame with no clear repetition is never given a pitch, not even to fill a gap in a note.
-3. A note's measured tuning is always kept beside its nearest note name.
+3. A note's measured tuning is always kept beside its nearest note name. It's a pitch that was
+   measured in that note.
 4. A moment's roughness doesn't throw a note into another octave, but a real leap is followed, even
    when it's played softly.
 5. A quick ornament is kept, and isn't mistaken for a main note.
@@ -96,6 +97,11 @@
   does a quaver of 130 ms with no vibrato.
 - A slide covers 60 cents or more, with its last third 25 cents on from its start, and runs into the
   next note with no step. It's never within 4 cents for 110 ms, and gains 3 cents in every 120 ms.
+- If a main note begins with a slide of 50 cents or more, and then holds a pitch within 10 cents for
+  100 ms or more, its tuning is the median of the held part alone, wherever that's used. Its row
+  keeps its start and end. A slide's first moment isn't measured, so 42 measured cents are enough.
+- Within 10 cents means either way, and the longest such hold is taken. It goes on over a waver of
+  up to 30 cents that comes back, so that one swing of a vibrato isn't taken for it.
 - The reference is the one that the main notes agree with best. Long notes count for more, and G3,
   D4, A4 and E5 count eight times, since they're the open strings. It's one value for the part.
   One that they'd agree with better a cent further out, past the quarter tone, is a last resort.

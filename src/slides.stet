@@ -32,7 +32,9 @@ pub fn is_slide(span: Span, pitches: [Pitch?]) -> Bool {
   // A sudden stop bends the last few frames, so there they don't show how far the pitch has gone.
   following = pitches[span.end..].first_items(spans.min_note_frames)
   if following.size < spans.min_note_frames or following.has(none) {
-    if (late - early).abs() <= max_swing_cents { return false }
+    if (late - early).abs() <= max_swing_cents or held_part(span, pitches) is not none {
+      return false
+    }
   }
 
   direction = (last - early).sign()
@@ -60,6 +62,73 @@ fn keeps_moving(cents: [Pitch], direction: Int) -> Bool {
   }
 
   true
+}
+
+// 50 cents, less what the slide has covered by the time that it's first measured.
+const min_lead_in_cents = 42
+
+// A pitch is held if the note stays this near it for 100 ms.
+const hold_cents = 10
+const min_hold_frames = 20
+
+// From one side to the other of a vibrato of 15 cents each way.
+const max_waver_cents = 30
+
+// If the note slides into a pitch and holds it, returns the part that's held, with its own median.
+pub fn held_part(note: Span, pitches: [Pitch?]) -> Span? {
+  claim if result is some(held) {
+    note.start <= held.start
+      and held.start + 20 <= held.end <= note.end
+      and held.pitch is some(middle)
+      and held.is_measured(pitches)
+      and spans.is_median(middle, pitches[held.start..held.end])
+  }
+
+  cents = spans.measured_in(pitches, note.start, note.end)
+  target = try likeliest_target(cents)
+  (start, end) = longest_hold(cents, target)
+  if end - start < min_hold_frames or not slides_to(target, cents[..start]) { return none }
+
+  from = note.start + start - wavering_frames(cents[..start].reversed(), target)
+  to = note.start + end + wavering_frames(cents[end..], target)
+  Span { start: from, end: to, pitch: spans.median(pitches, from, to) }
+}
+
+// The middle of the longest hold that's well away from the start, where a slow slide may linger.
+fn likeliest_target(cents: [Pitch]) -> Pitch? {
+  var far = cents.filter(found => (found - start_of(cents)).abs() >= min_lead_in_cents - hold_cents)
+  far.sort()
+  far.dedup()
+  (start, end) = try far.map(target => longest_hold(cents, target)).max_by(hold => hold.1 - hold.0)
+  cents[start..end].sorted()[(end - start) / 2]
+}
+
+fn slides_to(target: Pitch, lead_in: [Pitch]) -> Bool {
+  lead_in.size > 1
+    and lead_in[1..].any(found => (target - found).abs() >= min_lead_in_cents)
+    and keeps_moving(lead_in, (target - start_of(lead_in)).sign())
+}
+
+// One swing of a slight vibrato can pass for a hold, whose median would then be off its center. So
+// a hold takes in the frames beside it, for as long as they waver and come back.
+fn wavering_frames(beside: [Pitch], target: Pitch) -> Size {
+  gone = beside.find_where(found => (found - target).abs() > max_waver_cents) else beside.size
+  last = beside[..gone].find_last_where(found => (found - target).abs() <= hold_cents) else return 0
+  last + 1
+}
+
+// The start and the end of the longest run of frames that hold the pitch.
+fn longest_hold(cents: [Pitch], target: Pitch) -> (Int, Int) {
+  var longest = (0, 0), start = 0
+  for at, found in cents {
+    if (found - target).abs() > hold_cents {
+      start = at + 1
+    } else if at + 1 - start > longest.1 - longest.0 {
+      longest = (start, at + 1)
+    }
+  }
+
+  longest
 }
 
 // The very first frame may be blurred by the note before.

@@ -30,11 +30,18 @@ pub data Settings {
 
 pub spec fn Event.covers(self, frame: Int) -> Bool { @start <= frame < @end }
 
-// The event is all that the part holds of the span, and has that span's pitch.
+// The event is all that the part holds of the span, and is a note if that span is.
 spec fn Event.is_cut_from(self, span: Span, part: Part) -> Bool {
   @start == max(span.start, part.start)
     and @end == min(span.end, part.end)
-    and @note?.tuning.measured == span.pitch
+    and (@note is none) == (span.pitch is none)
+}
+
+// The pitch is the median of the note's frames, or of those that a main note holds after a slide.
+spec fn is_tuning_of(measured: Pitch, span: Span, role: Role, pitches: [Pitch?]) -> Bool {
+  held = if role is :main { slides.held_part(span, pitches) else span } else { span }
+  span.start <= held.start <= held.end <= span.end <= pitches.size
+    and spans.is_median(measured, pitches[held.start..held.end])
 }
 
 // The whole recording's notes and unpitched stretches, whichever part is listed.
@@ -139,12 +146,12 @@ pub fn transcribe(frames: [Frame], part: Part, settings: Settings) -> Transcript
     }
   }
 
-  // A note's pitch is the median of all its frames'.
+  // A note's pitch is the median of all its frames', or of the held part of a main note.
   claim every event in result.events {
     if event.note is some(note) {
       any span in whole_spans(frames) {
         event.is_cut_from(span, part)
-          and spans.is_median(note.tuning.measured, note_pitches(frames)[span.start..span.end])
+          and is_tuning_of(note.tuning.measured, span, note.role, note_pitches(frames))
       }
     }
   }
@@ -194,16 +201,18 @@ pub fn transcribe(frames: [Frame], part: Part, settings: Settings) -> Transcript
   pitches = note_pitches(frames)
   tiles = spans.divide(pitches)
   all = part.spans_among(tiles)
-  reference = settings.reference else reference_from(all, part, pitches, settings.ornament_ms)
-  events = all.map(span => Event {
-    start: part.trim(span).start,
-    end: part.trim(span).end,
-    note: span.pitch.map(measured => Note {
+  readings = all.map(span => reading_of(span, pitches, settings.ornament_ms))
+  reference = settings.reference else reference_from(readings, part)
+  events = readings.map(reading => Event {
+    start: part.trim(reading.span).start,
+    end: part.trim(reading.span).end,
+    note: reading.span.pitch.map(measured => Note {
       tuning: Tuning(measured, reference else panic("any note gives a reference")),
-      role: role_of(span, pitches, settings.ornament_ms),
+      role: reading.role else panic("a note has a role"),
     }),
   })
 
+  prove every at, span in all { readings[at].is_of(span, pitches, settings.ornament_ms) }
   prove every at, span in all { events[at].is_cut_from(span, part) }
   prove every span in tiles {
     if part.overlaps(span) {
@@ -219,10 +228,15 @@ pub fn transcribe(frames: [Frame], part: Part, settings: Settings) -> Transcript
     covered_once(events, part.start, frame)
   }
 
+  prove every at, reading in readings { reading.span.pitch == events[at].note?.tuning.measured }
   prove every fiddle in -50..50 {
-    if are_in_tune(events, fiddle) { tuning.are_in_tune(all, fiddle) }
-  } by {
-    prove every at, span in all { span.pitch == events[at].note?.tuning.measured }
+    if are_in_tune(events, fiddle) { agree_with(readings, fiddle) }
+  }
+
+  prove if reference is some(found) and agree_with(readings, found) {
+    every event in events {
+      if event.note is some(note) { note.tuning.cents == 0 }
+    }
   }
 
   Transcription { reference, events }
@@ -310,19 +324,55 @@ proof fn covered_once(events: [Event], start: Int, frame: Int) {
 
 // Only a main note is aimed at a pitch, so the others count only if there's nothing else to go by.
 // A note counts only for its time in the part, or another tune's long last note could outweigh it.
-fn reference_from(all: [Span], part: Part, pitches: [Pitch?], ornament_ms: Int) -> Reference? {
-  proved require every span in all { part.overlaps(span) }
+fn reference_from(readings: [Reading], part: Part) -> Reference? {
+  proved require every reading in readings { part.overlaps(reading.span) }
 
-  claim (result is none) == every span in all { span.pitch is none }
+  claim (result is none) == every reading in readings { reading.span.pitch is none }
   claim if result is some(found) { -50 <= found <= 50 }
   claim every fiddle in -50..50 {
-    if tuning.are_in_tune(all, fiddle) and result is some(found) { tuning.are_in_tune(all, found) }
+    if agree_with(readings, fiddle) and result is some(found) { agree_with(readings, found) }
   }
 
-  mains =
-    all.filter(span => span.pitch is not none and role_of(span, pitches, ornament_ms) is :main)
-  witnesses = if mains.is_empty() { all } else { mains }
-  tuning.find_reference(witnesses.map(span => part.trim(span)))
+  mains = readings.filter(reading => reading.span.pitch is not none and reading.role == :main)
+  witnesses = if mains.is_empty() { readings } else { mains }
+  tuning.find_reference(witnesses.map(reading => part.trim(reading.span)))
+}
+
+// A span with the pitch that it's to be tuned by, and its role if it's a note.
+data Reading { span: Span, role: Role? }
+
+spec fn Reading.is_of(self, span: Span, pitches: [Pitch?], ornament_ms: Int) -> Bool {
+  @span.start == span.start
+    and @span.end == span.end
+    and (@span.pitch is none) == (span.pitch is none)
+    and if @span.pitch is some(measured) {
+      @role is some(role)
+        and (role is :ornament) == (5 * (span.end - span.start) < ornament_ms)
+        and (role is not :slide or not spans.is_steady(pitches, span.start, span.end))
+        and span.end <= pitches.size
+        and (any frame in span.start..span.end { pitches[frame] == measured })
+        and is_tuning_of(measured, span, role, pitches)
+    }
+}
+
+spec fn agree_with(readings: [Reading], fiddle: Int) -> Bool {
+  every reading in readings {
+    if reading.span.pitch is some(measured) { (measured - fiddle) % 100 == 0 }
+  }
+}
+
+fn reading_of(span: Span, pitches: [Pitch?], ornament_ms: Int) -> Reading {
+  claim if span.start < span.end
+      and span.is_measured(pitches)
+      and (span.pitch is not some(middle)
+        or spans.is_median(middle, pitches[span.start..span.end])) {
+    result.is_of(span, pitches, ornament_ms)
+  }
+
+  if span.pitch is none { return Reading { span, role: none } }
+  role = role_of(span, pitches, ornament_ms)
+  held = if role is :main { slides.held_part(span, pitches) else span } else { span }
+  Reading { span: Span { ..span, pitch: held.pitch }, role }
 }
 
 fn role_of(span: Span, pitches: [Pitch?], ornament_ms: Int) -> Role {
