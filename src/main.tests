@@ -68,6 +68,11 @@ test "a bad recording exits with 1, and a missing one with 2" with scenarios {
       == CommandResult { exit_code: 1, stderr: "fiddle: there are no samples\n" }
     expect run_command("-r 8000", input: "1 2\n3 4").stderr.contains("keep one column")
     expect run_command("-r 8000", input: "0,5 0,25").stderr.contains("line 1: a number has a comma")
+    expect run_command("-r 8000", input: "0,4610, 0,4077, 0,2452, -0,0303") == CommandResult {
+      exit_code: 1,
+      stderr: "fiddle: line 1: a number has a comma in it: write 0.5 or 1200\n",
+    }
+
     expect run_command("-r 8000", input: "[1, 2").stderr.contains("never closed")
     expect run_command("-r 8000 x")
       == CommandResult { exit_code: 2, stderr: "fiddle: \"x\": no such file or folder\n" }

@@ -42,6 +42,12 @@ test "columns and decimal commas are refused, though the lines aren't all alike"
   expect read("0,5\t0,25\n-0,125\t0,75\n") fails Problem.comma_in_number(1)
 }
 
+test "a comma in a number is refused, though a comma and a space part the numbers" {
+  expect read(
+    each("0,4512, 0,3307", "950, 1,200, 1,400", "0,5, 0,25\n0,5, 0,25\n")
+  ) fails Problem.comma_in_number(1)
+}
+
 test "a comment ends at a bare carriage return" { expect read("1\r# take 2\r3\r") == [1.0, 3.0] }
 
 test "an empty list is refused" {
