@@ -92,6 +92,28 @@ test "a list that's wrapped over lines reads back" (numbers: Numbers, per_line: 
     == numbers.map(number => F32(number))
 }
 
+type Separator = comma | space | tab | comma_space | space_comma | comma_tab
+
+table Separator.text(self) -> Str {
+  :comma       => ","
+  :space       => " "
+  :tab         => "\t"
+  :comma_space => ", "
+  :space_comma => " ,"
+  :comma_tab   => ",\t"
+}
+
+test "a line is refused just if a comma alone parts some of its numbers, and not all" (
+  gaps: List<Separator>,
+) {
+  line = "7" + gaps.map(gap => "{gap.text()}7").join("") + each("", ",", ", ", " # a, b,c")
+  if gaps.has(:comma) and gaps.any(gap => gap is not :comma) {
+    expect read(line) fails Problem.comma_in_number(1)
+  } else {
+    expect read(line) == List.filled(gaps.size + 1, F32(7))
+  }
+}
+
 type Line = one | two | many | comment | blank | word
 
 table Line.text(self) -> Str {
