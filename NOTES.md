@@ -34,8 +34,10 @@
 - `--rate` has no default, since a wrong guess would misname every note.
 - The list may be in one pair of square brackets, and `#` begins a comment.
 - A list is refused if several lines have two numbers, or three, and fewer lines have more. It's
-  likely to be stereo, or to have times or decimal commas. So is a line such as `0,5 0,25`. A table
-  of four columns or more can't be told from a wrapped list, and is read as one channel.
+  likely to be stereo, or to have times or decimal commas. A table of four columns or more can't be
+  told from a wrapped list, and is read as one channel.
+- A line is refused if a comma alone parts some of its numbers, and a space or a tab parts others,
+  with or without a comma, as in `0,5 0,25` or `950, 1,200`.
 - The lowest pitch that's looked for is 160 Hz, a little under E3.
 - A clear repetition is a YIN normalized difference of at most 0.2.
 - A G3 whose odd harmonics have under about 8% of its power is listed as G4.

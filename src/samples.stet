@@ -77,7 +77,7 @@ fn Reader.add_line(edit self, line: [u8]) {
 }
 
 fn Reader.add_numbers(edit self, text: [u8]) {
-  var rest = text[text.skip(0, separators)..], has_bare_comma = false, has_bare_space = false
+  var rest = text[text.skip(0, separators)..], has_bare_comma = false, has_space = false
   while not rest.is_empty() {
     end = rest.find_in(separators) else rest.size
     @samples.push(rest[..end].to_f32() else fail Problem.not_a_sample(@line_number))
@@ -85,14 +85,14 @@ fn Reader.add_numbers(edit self, text: [u8]) {
     if next < rest.size {
       between = rest[end..next]
       if between == "," { has_bare_comma = true }
-      if not between.has(',') { has_bare_space = true }
+      if between.any(byte => byte != ',') { has_space = true }
     }
 
     rest = rest[next..]
   }
 
-  // In "0,5 0,25", it's the space that parts the numbers.
-  if has_bare_comma and has_bare_space { fail Problem.comma_in_number(@line_number) }
+  // In "0,5 0,25" or "0,5, 0,25", it's the space that parts the numbers.
+  if has_bare_comma and has_space { fail Problem.comma_in_number(@line_number) }
 }
 
 pub fn Reader.finish(take self, rate: Rate) -> Recording {
