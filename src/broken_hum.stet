@@ -63,6 +63,8 @@ pub fn find(faint: [Span], frames: [Frame]) -> List<Span> {
 
 // The frames around `middle` that are faint, have its level, and are in no note of another pitch.
 fn even_stretch(middle: Int, heard: Pitch, sound_at: [Span], frames: [Frame]) -> Span {
+  require middle < frames.size
+
   claim result.end <= frames.size and every at in result.start..result.end { frames[at].is_faint }
 
   level = level_at(frames, middle)
