@@ -56,6 +56,14 @@ expect_text out 'A4 = 436.0 Hz'
 test "$(grep -c ornament out)" = 54
 test "$(grep -c ' main  ' out)" = 144
 
+# The same reel and five minutes of pause, over a broken hum at 60, 120 and 240 Hz.
+{ python3 "$demo/phrase.py" 18; awk 'BEGIN { for (n = 0; n < 300 * 44100; n++) print 0 }'; } \
+  | awk '{ t = 6.2831853 * NR / 735; print $1 + 320 * sin(t) + 160 * sin(2*t) + 96 * sin(4*t) }' \
+  | "$PROGRAM" --rate 44100 > out
+expect_text out 'A4 = 436.0 Hz'
+test "$(grep -c ornament out)" = 54
+test "$(grep -c ' main  ' out)" = 144
+
 expect_exit 2 "$PROGRAM" --rate 8000 missing
 expect_text err 'no such file or folder'
 
