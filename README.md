@@ -47,8 +47,9 @@ Times are in seconds. A cent is a hundredth of a semitone, and +35 is that much 
 note, in equal temperament from the fiddle's A. The last table gives each note's median.
 
 The recording is a text file of numbers on any scale, one channel, separated by lines, spaces or
-commas. With no file, it's read from standard input. An hour at 44,100 Hz takes about 12 seconds on
-four cores, and 900 MB.
+commas. A line that has both bare commas and spaces between its numbers is refused, since it's
+likely to have decimal commas. With no file, it's read from standard input. An hour at 44,100 Hz
+takes about 12 seconds on four cores, and 900 MB.
 
 | Option | |
 |-|-|
@@ -72,12 +73,38 @@ listed at its own pitch, whatever note came before it. Any other brief jump of a
 taken for roughness, and stays part of its note. Sound can't always tell the two apart, so a note
 that jumps an octave at its very end, just before such a step down, can be listed with a cut.
 
+A note that glides on into the next is a `slide` if its pitch keeps moving one way, and gains in
+every 120 ms. So with a vibrato of up to 15 cents each way, a slide of a tone in 300 ms or less is
+never a main note. A note that's held for 250 ms first stays main, and so does a quaver of 130 ms
+with no vibrato. Elsewhere sound can't always tell. About one in four quavers that have a vibrato
+and then glide on is called a slide, and so are some briefer notes. A slower slide with a vibrato,
+or one with a wider vibrato, can be a main note.
+
+A clean, slurred step of 90 cents or more parts notes of 130 ms or more, with a vibrato of up to 35
+cents each way. That and the slides were tried with vibratos of 5 to 8 Hz.
+
+A main note that slides in by 50 cents or more, and then holds a pitch within 10 cents for 100 ms,
+is tuned by the held part alone. The slide still counts toward the tuning if it's narrower, or if
+the hold is briefer, or swings by nearly 10 cents each way or more. It also counts if it stalls for
+about 110 ms on the way, as a very slow one can at its start or under a vibrato.
+
 An old tape's hum is left unpitched, so it has no part in the reference or the last table, though
-`--frames` shows it. A hum is a second or more of one note below C4, at least 20 dB quieter than the
-loud playing. Any sound that faint within a semitone of it is dropped, anywhere in the recording.
-So a long, very soft low note can be taken for hum, and hum that never lasts a second can be listed.
-A hum still sounds under the notes: it can bend a low one by a few cents, and a note that fades
-slowly into it can be followed by a false one, an octave or a twelfth lower.
+`--frames` shows it. A hum is a second or more of faint sound, at least 20 dB quieter than the loud
+playing. It's either one note below C4, or at an even level with one pitch that keeps coming and
+going. That takes three breaks, or one below C4. Any sound that faint within a semitone of a hum is
+dropped, anywhere in the recording. So a long, very soft low note can be taken for hum, and so can
+soft strokes of one note that hardly dip in loudness.
+
+The rule misses a hum that:
+- is at C4 or above, and has only a break or two, or none.
+- never lasts a second between the notes, or isn't that faint.
+- is broken, and swells, fades or pulses deeply.
+- is so buried in hiss that its pitch shows only a few times, or wanders by a semitone.
+
+Such a hum is listed as notes, and can move the reference. `--reference` helps then: the false notes
+stay, but the real ones are measured against the right A. A hum also sounds under the notes: it can
+bend a low one by a few cents, and a note that fades slowly into it can be followed by a false one,
+an octave or a twelfth lower.
 
 It follows one note at a time, so a double stop may come out unpitched, or as one lower note. In a
 room with much echo, quick ornaments can be lost or land in the wrong octave. One that's under 30 ms
@@ -176,8 +203,8 @@ Frames and notes:
     quieter at that note's own pitch, or 24 dB quieter at a harmonic, or 24 dB quieter and under
     70 ms. Two of its frames may be louder or later.
 - Once a hum is found, no faint sound within a semitone of it is in any note. No frame that was
-  measured as loud is taken for hum. Finding a hum is only tested, and a steady one can be missed,
-  as when there's hiss with it. It's then listed as notes, and can move the reference.
+  measured as loud is taken for hum. What's taken for a broken hum lasts a second or more. Finding
+  a hum is only tested, and so is telling a broken one from soft playing.
 - A cut's frames get their own pitch, whatever the search chose, and no other frames do. A cut is 10
   to 65 ms of a pitch that leads straight into the search's next note, 60 to 549 cents below.
 - After the search, a frame loses its pitch only if it's hushed, or if the search held it away from
@@ -188,11 +215,13 @@ Frames and notes:
   called a slide.
 
 Where these say that there's a note, it may be part of the note beside it, and have that one's name.
-Telling slurred notes apart is only tested, and with a vibrato, a step of a semitone can be lost.
+Telling slurred notes apart is only tested.
 
 Tuning:
-- Each note keeps the median of its frames' pitches, beside its nearest note. That note, the cents
+- Each note keeps a pitch that was measured in it, beside its nearest note. That note, the cents
   and the reference add up to exactly that pitch.
+- That pitch is the median of the note's frames, or for a main note, of a part that lasts 100 ms or
+  more. Whether a note was slid into, and which part is held, is only tested.
 - A reference that's given is the one that's used. Any other is within a quarter tone of 440 Hz.
 - If none is given, and the part's notes are measured as whole semitones apart, to the cent, each is
   shown as 0 cents, however the fiddle is tuned, and whatever is on the rest of the tape. Real
@@ -227,11 +256,15 @@ ABC, before the bars are put into text:
   Drawn tunes, in five tones and at six sample rates, have to come out exactly through hiss and a
   faint echo. With an echo that's 10 dB down, nine in ten have to. Their ornaments last 30 ms or
   more, their slurred steps are 80 cents or more, and the louder echo's rests aren't checked.
-- **Where notes are parted:** at steps, changes of bow, rough patches and slides.
-- **Which long notes are slides,** on drawn slides of four shapes.
+- **Where notes are parted:** at steps, changes of bow, rough patches and slides. Steps of 90 cents
+  or more are drawn under a vibrato too.
+- **Which long notes are slides,** on drawn slides of four shapes, with and without a vibrato.
+- **That a note that's slid into is tuned as it's held,** on drawn slides of up to 300 ms.
 - **That a note's ringing is left out,** and that soft playing is listed at the right pitch.
 - **That a real hum is measured as one long, faint note, and doesn't move the reference,** on drawn
   tunes over hums of 165 to 250 Hz.
+- **That a broken hum is found, and that soft playing isn't taken for one,** on drawn mixes of the
+  mains' harmonics and hiss, and on drawn strokes, rests, cuts and scratches.
 - **Which frames `--from` and `--to` name,** on drawn times at and beside each half, and that a part
   that's the whole recording changes no answer.
 - **That a part's reference is its own,** when its notes aren't exactly in tune. Each of two drawn
