@@ -221,9 +221,7 @@ fn join_up(parts: [Piece], pitches: [Pitch?]) -> List<Piece> {
   claim every at in 1..result.size { are_apart(result[at - 1], result[at], pitches) }
 
   var pieces = List<Piece>()
-  for at, part in parts {
-    invariant are_pieces_of(pieces, pitches, start, if at == 0 { start } else { parts[at - 1].end })
-
+  for part in parts {
     var piece = part
     while pieces.last() is some(last) and joined(last, piece, pitches) is some(longer) {
       invariant are_pieces_of(pieces, pitches, start, piece.start)

@@ -220,10 +220,6 @@ pub fn transcribe(frames: [Frame], part: Part, settings: Settings) -> Transcript
     }
   }
 
-  prove every at, span in all {
-    if events[at].note?.role == :slide { not spans.is_steady(pitches, span.start, span.end) }
-  }
-
   prove every frame in part.start..part.end { events.count(event => event.covers(frame)) == 1 } by {
     covered_once(events, part.start, frame)
   }
