@@ -103,7 +103,8 @@
   100 ms or more, its tuning is the median of the held part alone, wherever that's used. Its row
   keeps its start and end. A slide's first moment isn't measured, so 42 measured cents are enough.
 - Within 10 cents means either way, and the longest such hold is taken. It goes on over a waver of
-  up to 30 cents that comes back, so that one swing of a vibrato isn't taken for it.
+  up to 30 cents that comes back, so that one swing of a vibrato isn't taken for it. It doesn't
+  count if most of the note is further on, since it was then only a stall in the slide.
 - The reference is the one that the main notes agree with best. Long notes count for more, and G3,
   D4, A4 and E5 count eight times, since they're the open strings. It's one value for the part.
   One that they'd agree with better a cent further out, past the quarter tone, is a last resort.

@@ -89,6 +89,10 @@ pub fn held_part(note: Span, pitches: [Pitch?]) -> Span? {
   (start, end) = longest_hold(cents, target)
   if end - start < min_hold_frames or not slides_to(target, cents[..start]) { return none }
 
+  // A vibrato can stall a slide part of the way, and then most of the note is further on.
+  whole = spans.median(pitches, note.start, note.end)
+  if (target - start_of(cents)).sign() == (whole - target).sign() { return none }
+
   from = note.start + start - wavering_frames(cents[..start].reversed(), target)
   to = note.start + end + wavering_frames(cents[end..], target)
   Span { start: from, end: to, pitch: spans.median(pitches, from, to) }

@@ -676,6 +676,13 @@ test "one swing of a slight vibrato isn't taken for the part that's held" (
   expect (pitch - 7800).abs() <= 4
 }
 
+test "a slide that a vibrato stalls part of the way isn't tuned by that" {
+  slide = Move { from: 77.0, to: 78.0, ms: 300, shape: each(SlideShape.all) }
+  player = lines.slurred([slide, hold(78.0, 300)], 15, Wave { phase: 30 * each(0..12) })
+  mains = heard(player).main_pitches()
+  expect (mains[mains.size - 1] - 7800).abs() <= 20
+}
+
 test "a note that's held and then drifts isn't tuned by where it ends" {
   player = lines.slurred([hold(72.0, 300), Move { from: 72.0, to: 72.5, ms: 50 }, hold(72.5, 120)])
   expect heard(player).main_pitches() == [7200]
