@@ -98,7 +98,7 @@
   before the one it arrives at. A note that's held for 250 ms before it glides on stays main, as
   does a quaver of 130 ms with no vibrato.
 - A slide covers 60 cents or more, with its last third 25 cents on from its start, and runs into the
-  next note with no step. It's never within 4 cents for 110 ms, and gains 3 cents in every 120 ms.
+  next note with no step. It's never within 4 cents for 115 ms, and gains 3 cents in every 120 ms.
 - If a main note begins with a slide of 50 cents or more, and then holds a pitch within 10 cents for
   100 ms or more, its tuning is the median of the held part alone, wherever that's used. Its row
   keeps its start and end. A slide's first moment isn't measured, so 42 measured cents are enough.

@@ -86,7 +86,7 @@ cents each way. That and the slides were tried with vibratos of 5 to 8 Hz.
 A main note that slides in by 50 cents or more, and then holds a pitch within 10 cents for 100 ms,
 is tuned by the held part alone. The slide still counts toward the tuning if it's narrower, or if
 the hold is briefer, or swings by nearly 10 cents each way or more. It also counts if it stalls for
-about 110 ms on the way, as a very slow one can at its start or under a vibrato.
+about 120 ms on the way, as a very slow one can at its start or under a vibrato.
 
 An old tape's hum is left unpitched, so it has no part in the reference or the last table, though
 `--frames` shows it. A hum is a second or more of faint sound, at least 20 dB quieter than the loud

@@ -43,8 +43,8 @@ pub fn is_slide(span: Span, pitches: [Pitch?]) -> Bool {
     and keeps_moving(cents, direction)
 }
 
-// 110 ms, which a quaver has between the blurs at its ends.
-const still_frames = 22
+// 115 ms, which a quaver has between the blurs at its ends.
+const still_frames = 23
 const max_still_cents = 4
 
 // 120 ms. A slide gains on a slight vibrato in that time. A held note doesn't, once a vibrato of

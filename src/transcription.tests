@@ -601,6 +601,12 @@ test "with a slight vibrato, a slide of a tone gives no main note before the one
   }
 }
 
+test "a slide that a slow vibrato all but stills for 110 ms isn't a held quaver" {
+  glide = Glide { ms: 296, shape: :hastening, is_upward: false }
+  player = lines.slurred(glide.moves_from(75), 12, Wave { tenths_of_hertz: 50, phase: 232 })
+  expect heard(player).notes().map(note => note.role) == [:slide, :main]
+}
+
 // Whether a note that's held for that long before the glide is a main note.
 fn stays_main(note: Int, ms: Int, glide: Glide, vibrato: Int, wave: Wave) -> Bool {
   var moves = glide.moves_from(note)
