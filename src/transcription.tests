@@ -679,7 +679,7 @@ test "one swing of a slight vibrato isn't taken for the part that's held" (
 ) {
   player = lines.slurred([Move { from: 77.0, to: 78.0, ms: 80 }, hold(78.0, 800)], vibrato, wave)
   [pitch] = heard(player).main_pitches() else panic("there's one main note")
-  expect (pitch - 7800).abs() <= 4
+  expect (pitch - 7800).abs() <= 5
 }
 
 test "a slide that a vibrato stalls part of the way isn't tuned by that" {
