@@ -1,16 +1,21 @@
 # Fiddle Tune Pitch Tracker
 
-Turns a solo fiddle recording into notes, keeping quick ornaments and the player's own tuning. It
-measures the pitch every 5 ms by the YIN method, avoids octave slips by a best-path search, and
-finds the fiddle's own A to measure each note against.
+This command turns a solo fiddle recording into notes. It's for a collector of Irish tunes who wants
+a first transcription that keeps the quick ornaments and the player's own tuning.
+
+It measures the pitch in frames of 5 ms by the YIN method, avoids octave slips by a best-path
+search, and finds the fiddle's own A to measure each note against. It can list the notes, or write
+them down in ABC notation.
 
 ## Running it
+
+Run these commands in the project's top folder:
 
     stet build
     python3 demo/phrase.py > tmp/phrase.txt
     tmp/main --rate 44100 tmp/phrase.txt
 
-That makes up a phrase with a roll and a cut in it, and prints:
+They build the program, make up a phrase with a roll and a cut in it, and print its notes:
 
     Reference: A4 = 436.0 Hz (-16 cents from 440)
 
@@ -46,71 +51,32 @@ That makes up a phrase with a roll and a cut in it, and prints:
 Times are in seconds. A cent is a hundredth of a semitone, and +35 is that much sharp of the named
 note, in equal temperament from the fiddle's A. The last table gives each note's median.
 
-The recording is a text file of numbers on any scale, one channel, separated by lines, spaces or
-commas. A line that has both bare commas and spaces between its numbers is refused, since it's
-likely to have decimal commas. With no file, it's read from standard input. An hour at 44,100 Hz
-takes about 12 seconds on four cores, and 900 MB.
+The recording is a text file of numbers on any scale, in one channel, separated by lines, spaces or
+commas. With no file, it's read from standard input. A line is refused if a comma alone parts some
+of its numbers and a space or a tab parts others, as in `0,5 0,25` or `950, 1,200`, since it's likely
+to have commas inside its numbers. An hour at 44,100 Hz takes about 12 seconds on four cores, and
+900 MB.
 
-| Option | |
+| Option | What it does |
 |-|-|
-| `--rate HZ` | Samples a second, from 8000 to 768000. It's required. |
+| `--rate HZ` | Give the samples a second, from 8000 to 768000. It's required, since a wrong guess would misname every note. |
 | `--from SECONDS` | Transcribe from this time on, such as `95` or `95.25`. It's rounded to the nearest 5 ms. |
 | `--to SECONDS` | Stop just before this time, rounded in the same way. A time past the end means the end. |
-| `--reference HZ` | The fiddle's A, if you know it. Give it for one that's over a quarter tone from 440. |
+| `--reference HZ` | Give the fiddle's A, if you know it. It's needed for one that's over a quarter tone from 440. |
 | `--ornament-ms MS` | A note that's shorter than this is an ornament. It's 70, and a slow air may want 150. |
 | `--frames` | List each frame's pitch in place of the notes. |
 | `--abc TYPE` | Write the notes down in ABC, as a `reel`, `hornpipe`, `jig` or `slip-jig`. It can't go with `--frames`. |
-| `--quaver-ms MS` | With `--abc`, a quaver's length, from 50 to 2000. Otherwise it's found from the notes. |
-| `--pickup N` | With `--abc`, the quavers before the first bar line. It's 0, and has to be less than a bar. |
-| `--key KEY` | With `--abc`, one of G, D, A, C, F and Bb. Otherwise it's the one that fits the main notes best. |
+| `--quaver-ms MS` | With `--abc`, give a quaver's length, from 50 to 2000. Otherwise it's found from the notes. |
+| `--pickup N` | With `--abc`, give the quavers before the first bar line. It's 0, and has to be less than a bar. |
+| `--key KEY` | With `--abc`, choose one of G, D, A, C, F and Bb. Otherwise it's the one that fits the main notes best. |
 
 It exits with 1 for a bad list of samples, or if `--abc` finds no main note. It exits with 2 for a
 bad option, a part with no frames or a file that can't be read, and with 3 if the output couldn't be
 written.
 
-A brief, clear pitch that leads straight into a note one to five semitones below it is a cut. It's
-listed at its own pitch, whatever note came before it. Any other brief jump of an octave is usually
-taken for roughness, and stays part of its note. Sound can't always tell the two apart, so a note
-that jumps an octave at its very end, just before such a step down, can be listed with a cut.
-
-A note that glides on into the next is a `slide` if its pitch keeps moving one way, and gains in
-every 120 ms. So with a vibrato of up to 15 cents each way, a slide of a tone in 300 ms or less is
-never a main note. A note that's held for 250 ms first stays main, and so does a quaver of 130 ms
-with no vibrato. Elsewhere sound can't always tell. About one in four quavers that have a vibrato
-and then glide on is called a slide, and so are some briefer notes. A slower slide with a vibrato,
-or one with a wider vibrato, can be a main note.
-
-A clean, slurred step of 90 cents or more parts notes of 130 ms or more, with a vibrato of up to 35
-cents each way. That and the slides were tried with vibratos of 5 to 8 Hz.
-
-A main note that slides in by 50 cents or more, and then holds a pitch within 10 cents for 100 ms,
-is tuned by the held part alone. The slide still counts toward the tuning if it's narrower, or if
-the hold is briefer, or swings by nearly 10 cents each way or more. It also counts if it stalls for
-about 120 ms on the way, as a very slow one can at its start or under a vibrato.
-
-An old tape's hum is left unpitched, so it has no part in the reference or the last table, though
-`--frames` shows it. A hum is a second or more of faint sound, at least 20 dB quieter than the loud
-playing. It's either one note below C4, or at an even level with one pitch that keeps coming and
-going. That takes three breaks, or one below C4. Any sound that faint within a semitone of a hum is
-dropped, anywhere in the recording. So a long, very soft low note can be taken for hum, and so can
-soft strokes of one note that hardly dip in loudness.
-
-The rule misses a hum that:
-- is at C4 or above, and has only a break or two, or none.
-- never lasts a second between the notes, or isn't that faint.
-- is broken, and swells, fades or pulses deeply.
-- is so buried in hiss that its pitch shows only a few times, or wanders by a semitone.
-
-Such a hum is listed as notes, and can move the reference. `--reference` helps then: the false notes
-stay, but the real ones are measured against the right A. A hum also sounds under the notes: it can
-bend a low one by a few cents, and a note that fades slowly into it can be followed by a false one,
-an octave or a twelfth lower.
-
-It follows one note at a time, so a double stop may come out unpitched, or as one lower note. In a
-room with much echo, quick ornaments can be lost or land in the wrong octave. One that's under 30 ms
-can be lost anywhere.
-
 ## Writing the tune down
+
+Add `--abc` and the tune's type:
 
     tmp/main --rate 44100 tmp/phrase.txt --abc reel --quaver-ms 130
 
@@ -130,15 +96,6 @@ That prints the same notes in ABC notation:
 A roll is written as `~`, and other ornaments and slides as grace notes. A main note that's 25 cents
 or more out is marked with its cents. The comment under a line has the time of its first note, and
 each of the report's notes with its cents. NOTES.md has the exact rules.
-
-It's a first draft, with these limits:
-- **One run is one tune,** with one type, one key and one tempo. Take each tune from a set with
-  `--from` and `--to`.
-- **Lengths are a guess.** Each is rounded to whole quavers, apart from triplets, and the quaver is
-  taken from the median note. If that isn't a quaver, as in the short phrase above, give
-  `--quaver-ms`.
-- **A wrong length moves the later bar lines,** since they're counted from the first note, and not
-  heard. So does a wrong `--pickup`.
 
 ## Taking one tune from a set
 
@@ -177,6 +134,103 @@ A note that crosses an edge is listed as far as the edge, with the kind and the 
 note. So the first E5 here is still a main note. The whole tape is measured each time, since that's
 how its hum and its loud playing are known, so a part takes as long as the whole tape does.
 
+## How it hears the playing
+
+**Cuts keep their own pitch.** A cut is a brief, clear pitch that leads straight into a note one to
+five semitones below it. It's listed at its own pitch, whatever note came before it. Any other brief
+jump of an octave is usually taken for roughness, and stays part of its note.
+
+**Slurred notes are told apart.** A clean, slurred step of 90 cents or more, between notes of 130 ms
+or more, gives a main note on each side, with a vibrato of up to 35 cents each way. A held note with
+such a vibrato is one note.
+
+**A slide isn't a main note.** A note that glides on into the next is a `slide` if its pitch keeps
+moving one way, and gains in every 120 ms. So with a vibrato of up to 15 cents each way, a slide of
+a tone in 300 ms or less is never a main note. A note that's held for 250 ms first stays main, and
+so does a quaver of 130 ms with no vibrato.
+
+**A note is tuned by its median pitch.** But a main note that slides in by 50 cents or more, and
+then holds a pitch within 10 cents for 100 ms, is tuned by the median of the held part alone.
+
+**An old tape's hum is left unpitched,** so it has no part in the reference or the last table,
+though `--frames` shows it. A hum is a second or more of faint sound, at least 20 dB quieter than
+the loud playing. It's either one note below C4, or a broken hum, which is sound at an even level
+with one pitch that keeps coming and going. That takes three breaks, or one below C4. There may be
+several hums, and any sound that faint within a semitone of one is dropped, anywhere in the
+recording.
+
+NOTES.md has the finer rules.
+
+## Limits
+
+All the test recordings are synthetic, so the program hasn't been tried on a real fiddle. Its ABC
+hasn't been tried in another ABC program.
+
+### The recording
+- Stereo that's saved as two rows is listed as the tune twice. A table of four columns or more can't
+  be told from a wrapped list, and is read as one channel.
+- It follows one note at a time, so a double stop may come out unpitched, or as one lower note.
+- In a room with much echo, quick ornaments can be lost or land in the wrong octave. An echo that's
+  loud, or lasts over a quarter of a second, can be listed as a note.
+- A click can turn a quaver into two ornaments. A string that rings on can add a low ornament, and a
+  note that fades into hiss can gain some.
+
+### Ornaments and octaves
+- An ornament that's under 30 ms can be lost anywhere.
+- At 110 ms a quaver or less, a triplet's notes can be ornaments. `--ornament-ms 50` mends that.
+- Repeated notes are listed as one if the sound dips by under 6 dB between them, or slowly by under
+  12 dB.
+- Sound can't always tell a cut from roughness. A note that jumps an octave at its very end, just
+  before a step down from there, can be listed with a cut. So can a low note whose fundamental is
+  very weak.
+- A moment's jump of an octave, a twelfth or two octaves and back is taken for roughness, even if it
+  was played on purpose. But roughness can be listed as an ornament in another octave if it's so
+  sudden or so strong that the wave stops repeating at the note, or is bent by most of a semitone.
+- A G3 whose odd harmonics have under about 8% of its power is listed as G4.
+
+### Slides and vibrato
+- Steps and slides were only tried with vibratos of 5 to 8 Hz. A vibrato that swings 60 cents or
+  more each way is listed as a run of notes, and one of 50 cents can be.
+- About one in four quavers that have a vibrato and then glide on is called a slide, and so are some
+  briefer notes.
+- A slide can be a main note if it has a vibrato and takes over 300 ms, or if its vibrato is wider
+  than 15 cents each way. One that falls away into a rest may end in a main note.
+- A slide into a note still counts toward its tuning if it's narrower than 50 cents, or if the hold
+  is under 100 ms, or swings by nearly 10 cents each way or more. It also counts if it stalls for
+  about 120 ms on the way, as a very slow one can at its start or under a vibrato.
+
+### The reference
+- The reference is looked for within a quarter tone of 440 Hz. So a fiddle that's tuned a semitone
+  up has its notes named as they sound, unless `--reference` says otherwise.
+- Within that range, 440 Hz isn't favored. At A = 432 Hz, an F5 that's 20 cents flat is also the open
+  E of a fiddle at 452 Hz. If such notes outweigh the open strings, the tune is named a semitone out.
+
+### Hum
+- A very soft note below C4 that lasts a second is taken for hum, even if it has a scratch or two.
+- A second of soft strokes on one note is taken for hum if only scratches part them, with no dip in
+  loudness. It can be if they hardly dip.
+- A much quieter tune on a tape can lose its low notes as hum, even with `--from`. In a file of its
+  own it keeps them.
+- A hum also sounds under the notes. It can bend a low one by a few cents, and a note that fades
+  slowly into it can be followed by a false one, an octave or a twelfth lower.
+- A hum that's missed is listed as notes, and can move the reference. `--reference` helps then: the
+  false notes stay, but the real ones are measured against the right A. A hum is missed if:
+  - it's at C4 or above, and has only a break or two, or none.
+  - it never lasts a second between the notes, or isn't faint.
+  - it's broken, and swells, fades or pulses deeply.
+  - it's so buried in hiss that its pitch shows only a few times, or wanders by a semitone.
+
+### Sets of tunes, and ABC
+- One run is one tune, with one type, one key and one tempo. Take each tune from a set with `--from`
+  and `--to`.
+- Where tunes run together, take `--from` from a row's start. In one trial, 10 ms of the tune before
+  turned the pickup `GE` into `(3gGE`.
+- ABC's lengths are a guess. Each is rounded to whole quavers, apart from triplets, and the quaver is
+  taken from the median note. If that isn't a quaver, as in the short phrase above, give
+  `--quaver-ms`.
+- A wrong length moves the later bar lines, since they're counted from the first note, and not
+  heard. So does a wrong `--pickup`.
+
 ## What's proved
 
 The proofs begin at the measured frames and the part of them that's to be listed, whatever those
@@ -185,7 +239,7 @@ that finish, and don't rule out a crash. A note is only promised where it's insi
 Measuring the sound is only tested, and so is putting the proved pieces together into one report or
 tune.
 
-Frames and notes:
+### Frames and notes
 - Notes never overlap, and notes and unpitched stretches together cover every frame of the part
   exactly once, and no frame outside it. They're the whole recording's, cut at the part's edges,
   and the rules below on a note's length, kind and pitch are about the whole note.
@@ -217,7 +271,7 @@ Frames and notes:
 Where these say that there's a note, it may be part of the note beside it, and have that one's name.
 Telling slurred notes apart is only tested.
 
-Tuning:
+### Tuning
 - Each note keeps a pitch that was measured in it, beside its nearest note. That note, the cents
   and the reference add up to exactly that pitch.
 - That pitch is the median of the note's frames, or for a main note, of a part that lasts 100 ms or
@@ -228,12 +282,12 @@ Tuning:
   playing is never so exact. For that the reference is only tested, and so is whether the notes are
   named in the right semitone.
 
-Printing:
+### Printing
 - The notes table has a row for each note or stretch, in order. Its times, kind, name and cents read
   back as exactly those, so the rows cover just the part's frames, once each.
 - A run that exits with 0 has printed all the text that it made, and nothing else.
 
-ABC, before the bars are put into text:
+### ABC, before the bars are put into text
 - The bars hold exactly the report's notes, once each and in order, as main notes, rolls and grace
   notes. No ornament or slide is taken for a main note, and no main note for a grace note.
 - Whatever is taken for a roll is one: a main note, an ornament above, the note, an ornament below
@@ -245,36 +299,37 @@ ABC, before the bars are put into text:
 
 ## What's only tested
 
-- **Measuring a frame.** Its dips are compared with a plain YIN's, on drawn sound. Whether it's
-  faint is tried on each side of the limit.
-- **Which dip is a frame's favorite,** so that a real note has a plain pitch, in the right octave.
-- **That roughness stays in its note's octave,** on drawn frames, and from sound on every note from
-  G3 to E6. NOTES.md has the cases where it doesn't.
-- **That a phrase's octave doesn't depend on what was played across a rest,** or on a hum in it.
-- **That a cut's name doesn't depend on the note before it,** since the path's next note might.
-- **That what was played is what's listed,** with the fiddle's tuning told apart from the player's.
-  Drawn tunes, in five tones and at six sample rates, have to come out exactly through hiss and a
-  faint echo. With an echo that's 10 dB down, nine in ten have to. Their ornaments last 30 ms or
-  more, their slurred steps are 80 cents or more, and the louder echo's rests aren't checked.
-- **Where notes are parted:** at steps, changes of bow, rough patches and slides. Steps of 90 cents
-  or more are drawn under a vibrato too.
-- **Which long notes are slides,** on drawn slides of four shapes, with and without a vibrato.
-- **That a note that's slid into is tuned as it's held,** on drawn slides of up to 300 ms.
-- **That a note's ringing is left out,** and that soft playing is listed at the right pitch.
-- **That a real hum is measured as one long, faint note, and doesn't move the reference,** on drawn
-  tunes over hums of 165 to 250 Hz.
-- **That a broken hum is found, and that soft playing isn't taken for one,** on drawn mixes of the
-  mains' harmonics and hiss, and on drawn strokes, rests, cuts and scratches.
-- **Which frames `--from` and `--to` name,** on drawn times at and beside each half, and that a part
-  that's the whole recording changes no answer.
-- **That a part's reference is its own,** when its notes aren't exactly in tune. Each of two drawn
-  tunes on one tape has to come out against its own tuning.
-- **Reading the samples and the options, and the rest of the printing:** the columns, the hertz, the
-  reference's line, the last table and `--frames`. Drawn reports are read back from their text.
-- **ABC's text,** with its ties, and that each bar's notes are spelled in order, afresh. Drawn tunes
-  are read back by ABC's rules, and have to give the report's notes and full bars.
-- **That every roll is found, and ABC's quaver, lengths, rests, triplets, key, marks and lines.**
-  Drawn tunes are compared with a plain model of the rules.
+These things are tested, and not proved. A drawn input is one that a test makes up at random.
 
-All the test recordings are synthetic: it hasn't been tried on a real fiddle. Its ABC hasn't been
-tried in another ABC program.
+- **A frame is measured rightly.** Its dips, which are the delays at which it repeats, are compared
+  with a plain YIN's on drawn sound. Whether it's faint is tried on each side of the limit.
+- **The right dip is a frame's favorite,** so that a real note has a plain pitch, in its own octave.
+- **Roughness stays in its note's octave.** That's tried on drawn frames, and from sound on every
+  note from G3 to E6. The limits above have the cases where it doesn't.
+- **A phrase's octave doesn't depend on what was played across a rest,** or on a hum in it.
+- **A cut's name doesn't depend on the note before it.** The proof stops short of that, since the
+  path's next note might.
+- **What was played is what's listed,** with the fiddle's tuning told apart from the player's. Drawn
+  tunes, in five tones and at six sample rates, have to come out exactly through hiss and a faint
+  echo. With an echo that's 10 dB down, nine in ten have to. Their ornaments last 30 ms or more,
+  their slurred steps are 80 cents or more, and the louder echo's rests aren't checked.
+- **Notes are parted in the right places,** at steps, changes of bow, rough patches and slides.
+  Steps of 90 cents or more are drawn under a vibrato too.
+- **Slides are told from main notes.** They're drawn in four shapes, with and without a vibrato.
+- **A note that's slid into is tuned as it's held.** That's tried on drawn slides of up to 300 ms.
+- **A note's ringing is left out,** and soft playing is listed at the right pitch.
+- **A real hum is measured as one long, faint note, and doesn't move the reference.** That's tried
+  on drawn tunes over hums of 165 to 250 Hz.
+- **A broken hum is found, and soft playing isn't taken for one.** That's tried on drawn mixes of
+  the mains' harmonics and hiss, and on drawn strokes, rests, cuts and scratches.
+- **`--from` and `--to` name the right frames,** for drawn times at and beside each half. A part
+  that's the whole recording changes no answer.
+- **A part's reference is its own,** even when its notes aren't exactly in tune. Each of two drawn
+  tunes on one tape has to come out against its own tuning.
+- **The samples and the options are read rightly, and the rest of the report is printed rightly.**
+  That's the columns, the hertz, the reference's line, the last table and `--frames`. Drawn reports
+  are read back from their text.
+- **ABC's text is right,** with its ties, and each bar's notes are spelled in order, afresh. Drawn
+  tunes are read back by ABC's rules, and have to give the report's notes and full bars.
+- **Every roll is found, and ABC's quaver, lengths, rests, triplets, key, marks and lines follow
+  their rules.** Drawn tunes are compared with a plain model of those.
