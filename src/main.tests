@@ -686,3 +686,159 @@ test "sliding into a note doesn't make it flat" with scenarios {
     F#5       1      0         0         0  centered
     """)
 }
+
+test "a slide has a row of its own, and isn't in the last table" with scenarios {
+  moves = [hold(69.0, 300), Move { from: 76.0, to: 78.0, ms: 250 }, hold(78.0, 400)]
+  expect_printed("", lines.slurred(moves).text(), """
+    Reference: A4 = 440.0 Hz (0 cents from 440)
+
+    Notes
+    start    end  kind       note  cents  hertz
+    0.000  0.055  unpitched
+    0.055  0.345  main       A4        0  440.0
+    0.345  0.355  unpitched
+    0.355  0.500  slide      F5      -38  683.3
+    0.500  1.000  main       F#5       0  740.0
+    1.000  1.050  unpitched
+
+    How the player places each main note
+    note  times  cents  flattest  sharpest  placed
+    A4        1      0         0         0  centered
+    F#5       1      0         0         0  centered
+    """)
+}
+
+test "a treble's two quick strokes are ornaments" with scenarios {
+  // The wave's phase decides which frame is the quietest. This one begins a sample into its cycle.
+  var player = Player(8000, phase: sounds.hertz_of(76.0) / 8000.0)
+  player.rest(50)
+  for ms in [130, 130, 60, 60, 140] {
+    player.play_shaped(ms, sounds.bowed, at => (76.0, min(0.3 + min(at, F64(ms) - at) / 40.0, 1.0)))
+  }
+
+  player.rest(50)
+  expect_printed("", player.text(), """
+    Reference: A4 = 440.0 Hz (0 cents from 440)
+
+    Notes
+    start    end  kind       note  cents  hertz
+    0.000  0.050  unpitched
+    0.050  0.180  main       E5        0  659.3
+    0.180  0.185  unpitched
+    0.185  0.305  main       E5        0  659.3
+    0.305  0.310  unpitched
+    0.310  0.365  ornament   E5        0  659.3
+    0.365  0.370  unpitched
+    0.370  0.430  ornament   E5        0  659.3
+    0.430  0.435  unpitched
+    0.435  0.570  main       E5        0  659.3
+    0.570  0.620  unpitched
+
+    How the player places each main note
+    note  times  cents  flattest  sharpest  placed
+    E5        3      0         0         0  centered
+    """)
+}
+
+test "a brief echo is unpitched, but a longer sound that's as soft is a note" with scenarios {
+  var player = Player(8000)
+  player.rest(50)
+  for (note, soft_ms, rest_ms) in [(74.0, 100, 100), (69.0, 300, 50)] {
+    player.play(note, 200)
+    player.rest(30)
+    player.play_softly(note, soft_ms, 26)
+    player.rest(rest_ms)
+  }
+
+  expect_printed("", player.text(), """
+    Reference: A4 = 440.0 Hz (0 cents from 440)
+
+    Notes
+    start    end  kind       note  cents  hertz
+    0.000  0.050  unpitched
+    0.050  0.250  main       D5        0  587.3
+    0.250  0.485  unpitched
+    0.485  0.680  main       A4        0  440.0
+    0.680  0.715  unpitched
+    0.715  1.010  main       A4        0  440.0
+    1.010  1.060  unpitched
+
+    How the player places each main note
+    note  times  cents  flattest  sharpest  placed
+    A4        2      0         0         0  centered
+    D5        1      0         0         0  centered
+    """)
+}
+
+test "a tie takes the upper name and the sharper median, and 10 cents is sharp or flat"
+    with scenarios {
+  played = "-:50 A4:300 C5@50:150 F#5@-10:150 B4@9:150 D5@-20:150 E5:150 D5@10:150 -:50"
+  expect_printed("", takes.samples(played), """
+    Reference: A4 = 440.0 Hz (0 cents from 440)
+
+    Notes
+    start    end  kind       note  cents  hertz
+    0.000  0.055  unpitched
+    0.055  0.345  main       A4        0  440.0
+    0.345  0.355  unpitched
+    0.355  0.495  main       C#5     -50  538.6
+    0.495  0.505  unpitched
+    0.505  0.645  main       F#5     -10  735.7
+    0.645  0.655  unpitched
+    0.655  0.800  main       B4       +9  496.5
+    0.800  0.950  main       D5      -20  580.6
+    0.950  1.100  main       E5        0  659.3
+    1.100  1.250  main       D5      +10  590.7
+    1.250  1.300  unpitched
+
+    How the player places each main note
+    note  times  cents  flattest  sharpest  placed
+    A4        1      0         0         0  centered
+    B4        1     +9        +9        +9  centered
+    C#5       1    -50       -50       -50  flat
+    D5        2    +10       -20       +10  sharp
+    E5        1      0         0         0  centered
+    F#5       1    -10       -10       -10  flat
+    """)
+}
+
+test "standard input may be fractions around 0.5, in brackets, with CRLF" with scenarios {
+  var player = Player(11_025)
+  player.rest(50)
+  for note in [70.0, 63.0] { player.play(note, 200) }
+  player.rest(50)
+  rows = player.samples
+    .map(sample => (0.5 + 0.15 * F64(sample)).to_fixed(4))
+    .chunks(20)
+    .map(row => row.join(", "))
+  input = "# An open A and D that are tuned a semitone up\r\n[{rows.join(",\r\n")}]\r\n"
+  with_tool(() => {
+    expect run_command("--rate 11025", input: input) == CommandResult {
+      stdout: """
+        Reference: A4 = 440.0 Hz (0 cents from 440)
+
+        Notes
+        start    end  kind       note  cents  hertz
+        0.000  0.055  unpitched
+        0.055  0.245  main       Bb4       0  466.2
+        0.245  0.255  unpitched
+        0.255  0.450  main       Eb4       0  311.1
+        0.450  0.500  unpitched
+
+        How the player places each main note
+        note  times  cents  flattest  sharpest  placed
+        Eb4       1      0         0         0  centered
+        Bb4       1      0         0         0  centered
+
+        """,
+    }
+  })
+}
+
+test "a recording in two columns is refused" with scenarios {
+  stereo = takes.samples("A4:50").lines().map(sample => "{sample} {sample}\n").join("")
+  with_tool(() => {
+    result = run_command("-r 8000", input: "# A4 for 50 ms, in two channels\n{stereo}")
+    expect result.exit_code == 1 and result.stdout == "" and result.stderr.contains("column")
+  })
+}

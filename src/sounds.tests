@@ -11,7 +11,8 @@ pub fn hertz_of(note: F64) -> F64 { 440.0 * ((note - 69.0) / 12.0).exp2() }
 
 pub type Player { rate: Rate, samples: List<F32> = [], phase: F64 = 0.0 }
 
-pub fn Player.new(rate: Rate = 22_050) -> Player { Player { rate } }
+// `phase` is the share of a cycle at which the first note's wave begins.
+pub fn Player.new(rate: Rate = 22_050, phase: F64 = 0.0) -> Player { Player { rate, phase } }
 
 fn Player.sample_count(self, ms: Int) -> Int { ms * @rate / 1000 }
 
