@@ -1,13 +1,13 @@
 import random
 import ./listings
 import ./plain_abc
-import ./sheets { Reach }
-import ./takes
+import ./abc_reader { Reach }
+import ./tune_shorthand
 import ./transcription { Event, Note, Role }
 import ./tuning { Tuning }
 
 fn written(shorthand: Str, style: Style) -> Text {
-  write(Transcription { reference: 0, events: takes.events(shorthand) }, style)
+  write(Transcription { reference: 0, events: tune_shorthand.events(shorthand) }, style)
 }
 
 // What's under the header, for a jig in G at 100 ms a quaver.
@@ -108,7 +108,7 @@ test "read by ABC's rules, any tune has just the report's notes, and full bars" 
   reach: Reach,
 ) {
   (found, style) = (drawn_report(seed, figure_count), with_fitting_pickup(drawn))
-  sheet = sheets.read(write(found, style), reach)
+  sheet = abc_reader.read(write(found, style), reach)
   rows = listings.read(report.full(found)).rows.filter(row => row.note is not none)
   printed = rows.filter_map(row => row.note)
 

@@ -1,8 +1,8 @@
-import ./takes
+import ./tune_shorthand
 
 // Shows just the lengths, at 150 ms a quaver. A triplet is T, and a last grace note is a dot.
 fn laid_out(tune_type: TuneType, pickup: Size, shorthand: Str) -> Text {
-  all = lay_out(melody.of(takes.events(shorthand)), tune_type, 150, pickup)
+  all = lay_out(melody.of(tune_shorthand.events(shorthand)), tune_type, 150, pickup)
   all.map(bar => bar.map(symbol => sketch(symbol)).join("")).join("|")
 }
 
@@ -35,6 +35,6 @@ test "a full last bar takes the last grace notes, and no empty one follows it" {
 }
 
 test "a gap inside a triplet isn't a rest" {
-  tune = melody.of(takes.events("A4:70 -:400 B4:70 C5:70 D5:300"))
+  tune = melody.of(tune_shorthand.events("A4:70 -:400 B4:70 C5:70 D5:300"))
   expect lay_out(tune, :reel, 300, 0)[0].map(symbol => sketch(symbol)).join("") == "T1"
 }

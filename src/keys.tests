@@ -1,6 +1,8 @@
-import ./takes
+import ./tune_shorthand
 
-fn figures_of(shorthand: Str) -> List<Figure> { melody.of(takes.events(shorthand)).figures }
+fn figures_of(shorthand: Str) -> List<Figure> {
+  melody.of(tune_shorthand.events(shorthand)).figures
+}
 
 fn quavers(names: Str) -> List<Figure> {
   figures_of(names.words().map(name => "{name}:130").join(" "))

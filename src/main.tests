@@ -1,9 +1,9 @@
 // These tests run the real main on a simulated machine.
 import server/scenarios { CommandResult, run_command, start_command }
-import ./lines { Move, Wave, hold }
+import ./slurring { Move, Wave, hold, slurred }
 import ./listings { Listing }
 import ./sounds { Player }
-import ./takes
+import ./tune_shorthand
 import ./tunes { Tune }
 
 fn with_tool(scene: fn()) {
@@ -172,7 +172,7 @@ test "in ABC: a reel on a fiddle at 436 Hz, with a high C, a roll and a cut" wit
     -:50 D4:130 F#4:130 A4:140 F#4:120 A4:140 D5:120 B4:160 D5:30 B4:70 A4:30 B4:100 C#5:130 E5:30
     C5@35:230 E5:140 F#5@-20:120 G5:140 E5:120 C#5:140 A4:120 D5:260 -:50
     """
-  expect_printed("--abc reel --pickup 2", takes.samples(played, 436.0), """
+  expect_printed("--abc reel --pickup 2", tune_shorthand.samples(played, 436.0), """
     X:1
     T:Untitled
     R:reel
@@ -192,7 +192,7 @@ test "in ABC: a lilting jig that speeds up, with a triplet after a quaver" with 
     A4:100 B4:125 C5:85 B4:85 A4:85 E5:150 D5:110 B4:130 G5:150 D5:105 B4:125 E5:145 D5:105 B4:120
     D5:140 B4:100 A4:120 G4:720 -:50
     """
-  expect_printed("--abc jig --pickup 1", takes.samples(played), """
+  expect_printed("--abc jig --pickup 1", tune_shorthand.samples(played), """
     X:1
     T:Untitled
     R:jig
@@ -213,7 +213,7 @@ test "in ABC: a swung hornpipe, with triplets and a cut" with scenarios {
     -:50 D4:210 A4:110 F#4:210 A4:110 G5:30 E5:95 F#5:100 E5:100 D5:105 C#5:105 B4:110 A4:210
     F#4:110 D4:210 F#4:110 A4:210 C#5:110 D5:320 -:50
     """
-  expect_printed("--abc hornpipe", takes.samples(played), """
+  expect_printed("--abc hornpipe", tune_shorthand.samples(played), """
     X:1
     T:Untitled
     R:hornpipe
@@ -232,7 +232,7 @@ test "in ABC: accidentals in several octaves and over a bar line" with scenarios
     -:50 G3:130 C#4:130 F#4:130 A4:130 F5:30 E5:100 F#5:130 C5:520 C#5:130 C#6:130 Bb4:130 B4:130
     G#4:130 A4:130 C#5:130 F#5:130 -:50
     """
-  expect_printed("--abc reel", takes.samples(played), """
+  expect_printed("--abc reel", tune_shorthand.samples(played), """
     X:1
     T:Untitled
     R:reel
@@ -251,7 +251,7 @@ test "in ABC: a slip jig with rests, a stray ornament and one at the end" with s
     -:50 B4:300 E4:150 G4:180 -:120 E4:150 F#4:165 -:285 G4:150 -:400 D5:40 -:460 B4:150 A4:150
     G4:150 E4:300 A4:40 -:50
     """
-  expect_printed("--abc slip-jig --quaver-ms 150", takes.samples(played), """
+  expect_printed("--abc slip-jig --quaver-ms 150", tune_shorthand.samples(played), """
     X:1
     T:Untitled
     R:slip jig
@@ -273,7 +273,7 @@ test "in ABC: a slow jig on a fiddle at 415 Hz, with long cuts and a flat, rolle
     """
   expect_printed(
     "--reference 415 --ornament-ms 150 --abc jig --key Bb",
-    takes.samples(played, 415.0),
+    tune_shorthand.samples(played, 415.0),
     """
       X:1
       T:Untitled
@@ -292,10 +292,11 @@ test "in ABC: a slow jig on a fiddle at 415 Hz, with long cuts and a flat, rolle
 test "--abc exits with 1 if there's no main note" with scenarios {
   with_tool(() => {
     for played in ["-:100 D5:40 -:100", "-:100"] {
-      expect run_command("-r 8000 --abc reel", input: takes.samples(played)) == CommandResult {
-        exit_code: 1,
-        stderr: "fiddle: no main note was found, so there's no tune to write down\n",
-      }
+      expect run_command("-r 8000 --abc reel", input: tune_shorthand.samples(played))
+        == CommandResult {
+          exit_code: 1,
+          stderr: "fiddle: no main note was found, so there's no tune to write down\n",
+        }
     }
   })
 }
@@ -318,7 +319,7 @@ test "a bad value or mix of ABC's options exits with 2, and names the option" wi
       ("--quaver-ms 150", "--quaver-ms"),
       ("--frames --key G", "--key"),
     ] {
-      result = run_command("-r 8000 {options}", input: takes.samples("A4:200"))
+      result = run_command("-r 8000 {options}", input: tune_shorthand.samples("A4:200"))
       expect result.exit_code == 2 and result.stdout == "" and result.stderr.contains(named)
     }
   })
@@ -331,11 +332,13 @@ test "ABC's options are taken up to their limits" with scenarios {
       ("--abc jig --quaver-ms 2000 --pickup 5", "\nQ:3/8=10\n"),
       ("--abc slip-jig --pickup 8", "\nA |]\n"),
     ] {
-      expect run_command("-r 8000 {options}", input: takes.samples("A4:200")).stdout.contains(shown)
+      expect run_command("-r 8000 {options}", input: tune_shorthand.samples("A4:200")).stdout
+        .contains(shown)
     }
 
     for key in ["G", "D", "A", "C", "F", "Bb"] {
-      result = run_command("-r 8000 --abc reel --key {key}", input: takes.samples("A4:200"))
+      result =
+        run_command("-r 8000 --abc reel --key {key}", input: tune_shorthand.samples("A4:200"))
       expect result.stdout.contains("\nK:{key}\n")
     }
   })
@@ -345,7 +348,7 @@ test "ABC's options are taken up to their limits" with scenarios {
 fn two_tunes() -> Text {
   jig = "-:50 D4:160 G4:160 B4:160 D5:30 A4:290 G4:160 -:300"
   reel = "-:100 D4:130 F#4@-20:130 A4:130 F#4@-20:130 A4:130 D5:130 E5:30 C5@35:230 A4:260 -:300"
-  takes.samples(jig) + takes.samples(reel, 434.0)
+  tune_shorthand.samples(jig) + tune_shorthand.samples(reel, 434.0)
 }
 
 test "--from takes the second tune, at the tape's times and against its own reference"
@@ -413,7 +416,7 @@ test "--to takes the first tune" with scenarios {
 }
 
 test "--abc writes down only the middle tune of three" with scenarios {
-  tape = two_tunes() + takes.samples("-:100 E5:200 D5:200 -:50", 446.0)
+  tape = two_tunes() + tune_shorthand.samples("-:100 E5:200 D5:200 -:50", 446.0)
   expect_printed("--from 1.2 --to 2.9 --abc reel --pickup 2", tape, """
     X:1
     T:Untitled
@@ -429,7 +432,7 @@ test "--abc writes down only the middle tune of three" with scenarios {
 }
 
 test "the part's edges are rounded, and cut the notes that cross them" with scenarios {
-  tape = takes.samples("-:50 A4:400 C#5@-15:200 G5:30 E5:500 -:50", 436.0)
+  tape = tune_shorthand.samples("-:50 A4:400 C#5@-15:200 G5:30 E5:500 -:50", 436.0)
   expect_printed("--from 0.248 --to 0.902 --reference 440", tape, """
     Reference: A4 = 440.0 Hz (0 cents from 440)
 
@@ -451,7 +454,7 @@ test "the part's edges are rounded, and cut the notes that cross them" with scen
 }
 
 test "--frames lists only the part, and a --to past the end means the end" with scenarios {
-  expect_printed("--frames --from 0.12 --to 60", takes.samples("-:50 A4:100 -:50"), """
+  expect_printed("--frames --from 0.12 --to 60", tune_shorthand.samples("-:50 A4:100 -:50"), """
     seconds\thertz
     0.120\t440.0
     0.125\t440.0
@@ -502,7 +505,7 @@ test "a bad time or a part with no frames exits with 2, and names the option" wi
       ("--to soon", "--to"),
       ("--to inf", "--to"),
     ] {
-      result = run_command("-r 8000 {options}", input: takes.samples("-:50 A4:100 -:50"))
+      result = run_command("-r 8000 {options}", input: tune_shorthand.samples("-:50 A4:100 -:50"))
       expect result.exit_code == 2 and result.stdout == "" and result.stderr.contains(named)
     }
   })
@@ -516,7 +519,7 @@ fn printed(options: Str, samples: Str) -> Text {
 }
 
 test "a part that's the whole recording changes no answer" with scenarios {
-  tape = takes.samples("D4:130 A4:130 E5:30 C5@35:230 A4:101", 434.0)
+  tape = tune_shorthand.samples("D4:130 A4:130 E5:30 C5@35:230 A4:101", 434.0)
   with_tool(() => {
     for options in ["", "--frames", "--abc reel"] {
       whole = printed(options, tape)
@@ -528,7 +531,7 @@ test "a part that's the whole recording changes no answer" with scenarios {
 }
 
 test "a roll that loses a note at an edge is written as the notes that are left" with scenarios {
-  tape = takes.samples("B4:160 D5:30 B4:100 A4:30 B4:100")
+  tape = tune_shorthand.samples("B4:160 D5:30 B4:100 A4:30 B4:100")
   with_tool(() => {
     expect printed("--abc reel --quaver-ms 140 --from 0.02", tape).contains("\n~B3 |]\n")
     expect printed("--abc reel --quaver-ms 140 --from 0.17", tape).contains("\n\{d}B\{A}B |]\n")
@@ -637,7 +640,7 @@ test "soft strokes, and a soft note with a scratch in it, aren't a broken hum" w
 
 test "a vibrato doesn't hide a quaver that's 90 cents from the notes around it" with scenarios {
   moves = [hold(79.0, 260), hold(78.1, 130), hold(79.0, 260)]
-  played = lines.slurred(moves, 30, Wave { tenths_of_hertz: 65, lingers: true })
+  played = slurred(moves, 30, Wave { tenths_of_hertz: 65, lingers: true })
   expect_printed("--reference 440 --abc reel --quaver-ms 130", played.text(), """
     X:1
     T:Untitled
@@ -657,7 +660,7 @@ test "a slide with a vibrato isn't a main note, so a part with only that has no 
   var tape = Player(8000)
   tape.rest(125)
   moves = [hold(74.0, 300), Move { from: 76.0, to: 78.0, ms: 300 }, hold(78.0, 400)]
-  tape.append(lines.slurred(moves, 15, Wave { phase: 18 }))
+  tape.append(slurred(moves, 15, Wave { phase: 18 }))
   with_tool(() => {
     expect run_command("-r 8000 --from 0.5 --to 0.58 --abc jig", input: tape.text())
       == CommandResult {
@@ -669,7 +672,7 @@ test "a slide with a vibrato isn't a main note, so a part with only that has no 
 
 test "sliding into a note doesn't make it flat" with scenarios {
   moves = [hold(69.0, 300), Move { from: 77.0, to: 78.0, ms: 250 }, hold(78.0, 150)]
-  expect_printed("", lines.slurred(moves).text(), """
+  expect_printed("", slurred(moves).text(), """
     Reference: A4 = 440.0 Hz (0 cents from 440)
 
     Notes
@@ -689,7 +692,7 @@ test "sliding into a note doesn't make it flat" with scenarios {
 
 test "a slide has a row of its own, and isn't in the last table" with scenarios {
   moves = [hold(69.0, 300), Move { from: 76.0, to: 78.0, ms: 250 }, hold(78.0, 400)]
-  expect_printed("", lines.slurred(moves).text(), """
+  expect_printed("", slurred(moves).text(), """
     Reference: A4 = 440.0 Hz (0 cents from 440)
 
     Notes
@@ -773,7 +776,7 @@ test "a brief echo is unpitched, but a longer sound that's as soft is a note" wi
 test "a tie takes the upper name and the sharper median, and 10 cents is sharp or flat"
     with scenarios {
   played = "-:50 A4:300 C5@50:150 F#5@-10:150 B4@9:150 D5@-20:150 E5:150 D5@10:150 -:50"
-  expect_printed("", takes.samples(played), """
+  expect_printed("", tune_shorthand.samples(played), """
     Reference: A4 = 440.0 Hz (0 cents from 440)
 
     Notes
@@ -836,7 +839,7 @@ test "standard input may be fractions around 0.5, in brackets, with CRLF" with s
 }
 
 test "a recording in two columns is refused" with scenarios {
-  stereo = takes.samples("A4:50").lines().map(sample => "{sample} {sample}\n").join("")
+  stereo = tune_shorthand.samples("A4:50").lines().map(sample => "{sample} {sample}\n").join("")
   with_tool(() => {
     result = run_command("-r 8000", input: "# A4 for 50 ms, in two channels\n{stereo}")
     expect result.exit_code == 1 and result.stdout == "" and result.stderr.contains("column")

@@ -1,8 +1,8 @@
-import ./takes
+import ./tune_shorthand
 
 // Grace notes are shown in brackets, and a roll by a tilde.
 fn grouped(shorthand: Str) -> Text {
-  melody = of(takes.events(shorthand))
+  melody = of(tune_shorthand.events(shorthand))
   figures = melody.figures.map(figure => {
     "{names(figure.graces)}{if figure.roll.is_empty() { "" } else { "~" }}{figure.main.tuning.name()}"
   })
@@ -51,7 +51,7 @@ test "other ornaments and slides go before the next main note, or else after the
 }
 
 fn extent(shorthand: Str) -> (Int, Int) {
-  [figure] = of(takes.events(shorthand)).figures else panic("there's one main note")
+  [figure] = of(tune_shorthand.events(shorthand)).figures else panic("there's one main note")
   (figure.start_ms(), figure.end_ms())
 }
 

@@ -1,7 +1,8 @@
-import ./takes
+import ./tune_shorthand
 
 fn timed(shorthand: Str) -> List<(Int, Int)> {
-  timings_of(melody.of(takes.events(shorthand)).figures).map(timing => (timing.ms, timing.gap_ms))
+  timings_of(melody.of(tune_shorthand.events(shorthand)).figures)
+    .map(timing => (timing.ms, timing.gap_ms))
 }
 
 test timed {

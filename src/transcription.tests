@@ -1,7 +1,7 @@
 // These tests go all the way from sound to notes.
 import math
 import random
-import ./lines { Move, SlideShape, Wave, hold }
+import ./slurring { Move, SlideShape, Wave, hold, slurred }
 import ./sounds { Player }
 import ./samples
 import ./tunes { CutRise, Recorder, Stroke, Tone, Tune }
@@ -445,7 +445,7 @@ fn expect_steps(note: Int, slurs: [Slur], vibrato: Int, wave: Wave, tone: Tone) 
     moves.push(hold(F64(pitches[at + 1]) / 100.0, slur.ms))
   }
 
-  found = heard(lines.slurred(moves, vibrato, wave, tone.harmonics())).main_pitches()
+  found = heard(slurred(moves, vibrato, wave, tone.harmonics())).main_pitches()
   expect found.size == pitches.size
   for at, pitch in pitches { expect (found[at] - pitch).abs() <= vibrato + 2 }
 }
@@ -483,7 +483,7 @@ test "a held note is one note, whatever its vibrato" (
   tone: Tone,
 ) {
   for cents in [vibrato, 35] {
-    player = lines.slurred([hold(F64(note), ms)], cents, wave, tone.harmonics())
+    player = slurred([hold(F64(note), ms)], cents, wave, tone.harmonics())
     expect heard(player).notes().map(found => found.role) == [:main]
   }
 }
@@ -595,7 +595,7 @@ test "with a slight vibrato, a slide of a tone gives no main note before the one
     var moves = Glide { ..glide, ms }.moves_from(note)
     arrival = moves[1].to
     if follows_note { moves.insert(0, hold(F64(note + 5), 200)) }
-    mains = heard(lines.slurred(moves, cents, wave)).main_pitches()
+    mains = heard(slurred(moves, cents, wave)).main_pitches()
     expect mains.size == if follows_note { 2 } else { 1 }
     expect (F64(mains[mains.size - 1]) - 100.0 * arrival).abs() <= 17.0
   }
@@ -603,7 +603,7 @@ test "with a slight vibrato, a slide of a tone gives no main note before the one
 
 test "a slide that a slow vibrato all but stills for 110 ms isn't a held quaver" {
   glide = Glide { ms: 296, shape: :hastening, is_upward: false }
-  player = lines.slurred(glide.moves_from(75), 12, Wave { tenths_of_hertz: 50, phase: 232 })
+  player = slurred(glide.moves_from(75), 12, Wave { tenths_of_hertz: 50, phase: 232 })
   expect heard(player).notes().map(note => note.role) == [:slide, :main]
 }
 
@@ -611,7 +611,7 @@ test "a slide that a slow vibrato all but stills for 110 ms isn't a held quaver"
 fn stays_main(note: Int, ms: Int, glide: Glide, vibrato: Int, wave: Wave) -> Bool {
   var moves = glide.moves_from(note)
   moves.insert(0, hold(F64(note), ms))
-  heard(lines.slurred(moves, vibrato, wave)).notes()[0].role is :main
+  heard(slurred(moves, vibrato, wave)).notes()[0].role is :main
 }
 
 test "a note is main if it's held for 250 ms before it glides on, or for 130 with no vibrato" (
@@ -650,7 +650,7 @@ test "a note that's slid into is tuned as it's held, and so is the fiddle" (
   pitch = 100 * note + placed
   to = F64(pitch) / 100.0
   from = to + F64(if is_upward { -cents } else { cents }) / 100.0
-  result = heard(lines.slurred([Move { from, to, ms: slide_ms, shape }, hold(to, hold_ms)]))
+  result = heard(slurred([Move { from, to, ms: slide_ms, shape }, hold(to, hold_ms)]))
   mains = result.main_pitches()
   expect mains.size == 1 and (mains[0] - pitch).abs() <= 2
   expect result.reference == mains[0] - 100 * note
@@ -662,14 +662,14 @@ test "a slid note keeps its held tuning when it falls away, or a part has only i
     hold(78.0, 150),
     Move { from: 78.0, to: 77.3, ms: 150 },
   ]
-  player = lines.slurred(moves)
+  player = slurred(moves)
   expect heard(player).main_pitches() == [7800]
   expect heard_between(player, 60, 120).timed() == ["F#5 60-120 0"]
 }
 
 test "a slide counts toward the tuning if it's narrow, or the note isn't held after it" {
   (from, hold_ms, expected) = each((77.62, 150, 7793), (77.0, 50, 7761))
-  player = lines.slurred([Move { from, to: 78.0, ms: 250 }, hold(78.0, hold_ms)])
+  player = slurred([Move { from, to: 78.0, ms: 250 }, hold(78.0, hold_ms)])
   expect heard(player).main_pitches() == [expected]
 }
 
@@ -677,20 +677,20 @@ test "one swing of a slight vibrato isn't taken for the part that's held" (
   vibrato: SlightCents,
   wave: Wave,
 ) {
-  player = lines.slurred([Move { from: 77.0, to: 78.0, ms: 80 }, hold(78.0, 800)], vibrato, wave)
+  player = slurred([Move { from: 77.0, to: 78.0, ms: 80 }, hold(78.0, 800)], vibrato, wave)
   [pitch] = heard(player).main_pitches() else panic("there's one main note")
   expect (pitch - 7800).abs() <= 5
 }
 
 test "a slide that a vibrato stalls part of the way isn't tuned by that" {
   slide = Move { from: 77.0, to: 78.0, ms: 300, shape: each(SlideShape.all) }
-  player = lines.slurred([slide, hold(78.0, 300)], 15, Wave { phase: 30 * each(0..12) })
+  player = slurred([slide, hold(78.0, 300)], 15, Wave { phase: 30 * each(0..12) })
   mains = heard(player).main_pitches()
   expect (mains[mains.size - 1] - 7800).abs() <= 20
 }
 
 test "a note that's held and then drifts isn't tuned by where it ends" {
-  player = lines.slurred([hold(72.0, 300), Move { from: 72.0, to: 72.5, ms: 50 }, hold(72.5, 120)])
+  player = slurred([hold(72.0, 300), Move { from: 72.0, to: 72.5, ms: 50 }, hold(72.5, 120)])
   expect heard(player).main_pitches() == [7200]
 }
 

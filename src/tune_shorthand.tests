@@ -39,9 +39,9 @@ pub fn events(shorthand: Str) -> List<Event> {
   all
 }
 
-// Plays it at 8000 samples a second, on a fiddle whose A is at `a_hertz`. These are the samples of
-// the owner's cases. A `sounds.Player` is one sample behind them, which can move a start by a
-// frame.
+// Plays it at 8000 samples a second, on a fiddle whose A is at `a_hertz`, as whole numbers. Tests
+// expect exact reports of these very samples. A `sounds.Player` can't stand in, since its wave is
+// one sample behind, which can move a note's start by a frame.
 pub fn samples(shorthand: Str, a_hertz: F64 = 440.0) -> Text {
   var out = "", phase = 0.0
   for played in read(shorthand) {
