@@ -108,7 +108,7 @@ test "--frames shows the pitch of a hum that's left out of the report" with scen
   var player = Player(8000)
   player.rest(1100)
   player.play(74.0, 200)
-  player.add_hum(200.0, 0.044)
+  player.add_hum(200.0, sounds.hum_volume)
   with_tool(() => {
     expect run_command("-r 8000 --frames", input: player.text()).stdout.contains("0.500\t200.0\n")
     expect not run_command("-r 8000", input: player.text()).stdout.contains("G3")

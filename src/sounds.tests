@@ -39,12 +39,27 @@ pub fn Player.play_softly(edit self, note: F64, ms: Int, decibels: Int, harmonic
   @play_shaped(ms, harmonics, _ => (note, 10.0.pow(F64(-decibels) / 20.0)))
 }
 
+// Each is a note and its length.
+pub fn played(notes: [(F64, Int)], rate: Rate = 22_050) -> Player {
+  played_softly(notes.map(((note, ms)) => (note, ms, 0)), rate)
+}
+
+// Each is a note, its length and how many decibels softer it is.
+pub fn played_softly(notes: [(F64, Int, Int)], rate: Rate = 22_050) -> Player {
+  var player = Player(rate)
+  for (note, ms, decibels) in notes { player.play_softly(note, ms, decibels) }
+  player
+}
+
 pub fn Player.rest(edit self, ms: Int) { @samples.grow_by(@sample_count(ms), 0.0) }
 
 pub fn Player.hiss(edit self, ms: Int, seed: Int = 1, volume: F64 = 1.0) {
   var rng = random.new(seed)
   for _ in 0..@sample_count(ms) { @samples.push(F32(volume * rng.normal())) }
 }
+
+// A hum of this volume is 30 dB quieter than `play`.
+pub const hum_volume = 0.044
 
 // Adds a sine wave to all that has been played.
 pub fn Player.add_hum(edit self, hertz: F64, volume: F64, only_in_rests: Bool = false) {

@@ -2,32 +2,9 @@
 import math
 import random
 import ./slurring { Move, SlideShape, Wave, hold, slurred }
-import ./sounds { Player }
-import ./samples
-import ./tunes { CutRise, Recorder, Stroke, Tone, Tune }
-
-fn heard(player: Player, ornament_ms: Int = 70) -> Transcription {
-  analyzed = frames.analyze(player.recording())
-  whole = Part { start: 0, end: analyzed.size }
-  transcribe(analyzed, whole, Settings { reference: none, ornament_ms })
-}
-
-fn Transcription.notes(self) -> List<Note> { @events.filter_map(event => event.note) }
-
-// The notes' names, with each ornament in parentheses.
-fn Transcription.outline(self) -> Text {
-  @notes()
-    .map(note => {
-      if note.role is :ornament { "({note.tuning.name()})" } else { note.tuning.name() }
-    })
-    .join(" ")
-}
-
-fn played(notes: [(F64, Int)], rate: samples.Rate = 22_050) -> Player {
-  var player = Player(rate)
-  for (note, ms) in notes { player.play(note, ms) }
-  player
-}
+import ./hearing { Heard, expect_tune, heard, name_of, outline_of }
+import ./sounds { Player, hum_volume, played, played_softly }
+import ./tunes { CutRise, Recorder, Tone, Tune }
 
 test "a roll keeps its cut and its tap, on each string" {
   (main, cut, tap, expected) = each(
@@ -113,16 +90,6 @@ test "a faint buzz in a pause isn't a note, but soft playing is" {
   player.play_shaped(150, sounds.bowed, _ => (71.0, 0.03))
   player.add_hum(200.0, 0.003)
   expect heard(player).outline() == "A4 B4"
-}
-
-// A hum of this volume is 30 dB quieter than `play`.
-const hum_volume = 0.044
-
-// Each note's name, its start and end in milliseconds, and its cents.
-fn Transcription.timed(self) -> List<Text> {
-  @events.filter_map(event => event.note.map(note => {
-    "{note.tuning.name()} {5 * event.start}-{5 * event.end} {note.tuning.cents}"
-  }))
 }
 
 test "hum in the pauses isn't a note, and doesn't make a true player flat" {
@@ -355,13 +322,6 @@ test "a soft quaver an octave or a twelfth up isn't taken for the ringing of the
   expect heard(player).outline() == expected
 }
 
-// Each is a note, its length and how many decibels softer it is.
-fn played_softly(notes: [(F64, Int, Int)], rate: samples.Rate = 22_050) -> Player {
-  var player = Player(rate)
-  for (note, ms, decibels) in notes { player.play_softly(note, ms, decibels) }
-  player
-}
-
 test "a soft quaver that isn't a harmonic of the note before it is no echo, even 24 dB down" {
   weak_fundamental: List<F64> = [0.2, 1.0, 0.35, 0.4, 0.15]
   (note, harmonics, expected) = each(
@@ -424,10 +384,6 @@ test "a long note with vibrato and a pulsing bow is one note" {
   })
 
   expect heard(player).outline() == "B4"
-}
-
-fn Transcription.main_pitches(self) -> List<Int> {
-  @notes().filter(note => note.role is :main).map(note => Int(note.tuning.measured))
 }
 
 type StepCents = Int where 90 <= it <= 200
@@ -664,7 +620,7 @@ test "a slid note keeps its held tuning when it falls away, or a part has only i
   ]
   player = slurred(moves)
   expect heard(player).main_pitches() == [7800]
-  expect heard_between(player, 60, 120).timed() == ["F#5 60-120 0"]
+  expect heard(player, 60, 120).timed() == ["F#5 60-120 0"]
 }
 
 test "a slide counts toward the tuning if it's narrow, or the note isn't held after it" {
@@ -725,8 +681,6 @@ test "a brief note after a rest isn't put in the octave of the note before the r
   player.play(after, 150)
   expect heard(player).outline() == expected
 }
-
-fn name_of(note: Int) -> Text { Tuning(100 * note, 0).name() }
 
 type LowNote = Int where 55 <= it <= 71
 type Fall = Int where 1 <= it <= 5
@@ -879,27 +833,9 @@ test "a low note stays in its octave, though its roughness puts the frames aroun
   expect names_in(rough.played(108, 141)) == ["G3"]
 }
 
-fn Stroke.outline(self) -> Text {
-  if @is_ornament { "({name_of(@note)})" } else { name_of(@note) }
-}
-
-fn Tune.outline(self) -> Text { @strokes().map(stroke => stroke.outline()).join(" ") }
-
 // In thousandths of the fiddle's volume, so they're at least 20 dB and 26 dB below it.
 type Hiss = Int where 0 <= it <= 100
 type Echo = Int where 0 <= it <= 50
-
-// Expects the notes that were played, in their roles, with the fiddle's tuning and the player's.
-fn expect_tune(result: Transcription, tune: Tune) {
-  expect result.outline() == tune.outline()
-  expect result.reference is some(found) and (found - tune.fiddle_cents).abs() <= 2
-
-  notes = result.notes()
-  for at, stroke in tune.strokes() {
-    if stroke.is_ornament { continue }
-    expect notes[at].role is :main and (notes[at].tuning.cents - stroke.cents).abs() <= 3
-  }
-}
 
 test "any tune is written down as it was played, through hiss" (tune: Tune, hiss: Hiss, seed: u16) {
   var player = tune.played()
@@ -947,7 +883,7 @@ test "any tune is written down as it was played, over a hum that's heard in a pa
 
   // Under a low note, a hum beats with it and really does bend its pitch, by up to about 7 cents.
   player.add_hum(F64(hertz), F64(volume) / 1000.0)
-  expect heard(player).outline() == tune.outline()
+  expect heard(player).outline() == outline_of(tune)
 }
 
 type MainsHertz = Int where 50 <= it <= 60
@@ -1092,7 +1028,7 @@ test "a soft last note that slowly dies away into hiss isn't a hum" {
 }
 
 // In a rest a strong echo is all that sounds, so it may be listed. This leaves that out.
-fn heard_while_playing(player: Player, tune: Tune) -> Transcription {
+fn heard_while_playing(player: Player, tune: Tune) -> Heard {
   var result = heard(player)
   strokes = tune.strokes()
   result.events.retain(event => {
@@ -1109,7 +1045,7 @@ test "most tunes are written down as they were played, through an echo that's 10
     tune = Tune.drawn(seed)
     var player = tune.played()
     player.add_echo(0.3, seed)
-    (found, expected) = (heard_while_playing(player, tune).outline(), tune.outline())
+    (found, expected) = (heard_while_playing(player, tune).outline(), outline_of(tune))
     if found == expected { right += 1 }
     if main_names(found) == main_names(expected) { right_but_for_ornaments += 1 }
   }
@@ -1119,28 +1055,21 @@ test "most tunes are written down as they were played, through an echo that's 10
 
 fn main_names(outline: Str) -> Text { outline.words().filter(name => not name.has('(')).join(" ") }
 
-fn heard_between(player: Player, from_ms: Int, to_ms: Int) -> Transcription {
-  part = Part { start: from_ms / 5, end: to_ms / 5 }
-  settings = Settings { reference: none, ornament_ms: 70 }
-  transcribe(frames.analyze(player.recording()), part, settings)
-}
-
 test "a note that crosses an edge of the part is listed as far as the edge, and keeps its kind" {
   phrase = played([(69.0, 200), (76.0, 30), (74.0, 200)], 8000)
-  expect heard_between(phrase, 50, 55).timed() == ["A4 50-55 0"]
-  expect heard_between(phrase, 180, 250).outline() == "A4 (E5) D5"
-  expect heard_between(phrase, 210, 220).outline() == "(E5)"
+  expect heard(phrase, 50, 55).timed() == ["A4 50-55 0"]
+  expect heard(phrase, 180, 250).outline() == "A4 (E5) D5"
+  expect heard(phrase, 210, 220).outline() == "(E5)"
 }
 
 test "a slide is still one if the part ends before the note that it reaches" {
   var player = Player(8000)
   player.slide_into(74.0, 2.0, 200, :straight)
-  expect heard_between(player, 0, 60).notes().map(note => note.role) == [:slide]
+  expect heard(player, 0, 60).notes().map(note => note.role) == [:slide]
 }
 
 test "a cut keeps its own pitch if the part ends before the note that it leads into" {
-  expect heard_between(played([(62.0, 130), (74.0, 30), (71.0, 200)], 8000), 0, 155).outline()
-    == "D4 (D5)"
+  expect heard(played([(62.0, 130), (74.0, 30), (71.0, 200)], 8000), 0, 155).outline() == "D4 (D5)"
 }
 
 test "a hum that lasts a second only outside the part isn't a note inside it" {
@@ -1149,9 +1078,9 @@ test "a hum that lasts a second only outside the part isn't a note inside it" {
   player.play(74.0, 200)
   player.rest(250)
   player.add_hum(200.0, hum_volume)
-  expect heard_between(player, 1200, 1750).outline() == "D5"
+  expect heard(player, 1200, 1750).outline() == "D5"
 
-  pause = heard_between(player, 100, 400)
+  pause = heard(player, 100, 400)
   expect pause.reference is none and pause.events == [Event { start: 20, end: 80, note: none }]
 }
 
@@ -1159,13 +1088,13 @@ test "the end of another tune's long last note doesn't set the part's reference"
   set = played([(69.0, 1000), (73.76, 150), (77.76, 150), (70.76, 150)], 8000)
   expect heard(set).reference == 0
 
-  result = heard_between(set, 980, 1450)
+  result = heard(set, 980, 1450)
   expect result.outline() == "A4 D5 F#5 B4" and result.reference == -24
 }
 
 test "a part with only an ornament takes its reference from that" {
   phrase = played([(69.0, 200), (76.2, 50), (74.0, 200)], 8000)
-  expect heard_between(phrase, 215, 235).reference == 20
+  expect heard(phrase, 215, 235).reference == 20
 }
 
 // Two tunes, with the fiddle tuned afresh for the second.
@@ -1181,8 +1110,6 @@ fn Tape.played(self) -> Player {
 test "either tune of a tape is written down as it was played, against its own tuning" (tape: Tape) {
   (first_ms, second_ms) = (tape.first.length_ms(), tape.second.length_ms())
   player = tape.played()
-  expect_tune(heard_between(player, 0, first_ms + 50), tape.first)
-  expect_tune(heard_between(player, first_ms + 50, first_ms + 100 + second_ms), tape.second)
+  expect_tune(heard(player, 0, first_ms + 50), tape.first)
+  expect_tune(heard(player, first_ms + 50, first_ms + 100 + second_ms), tape.second)
 }
-
-fn Tune.length_ms(self) -> Int { @strokes().last()?.end_ms else panic("a tune has notes") }

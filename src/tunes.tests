@@ -152,3 +152,5 @@ pub fn Tune.played(self) -> Player {
 
   player
 }
+
+pub fn Tune.length_ms(self) -> Int { @strokes().last()?.end_ms else panic("a tune has notes") }
