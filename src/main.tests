@@ -598,12 +598,7 @@ test "soft strokes, and a soft note with a scratch in it, aren't a broken hum" w
   player.rest(50)
   player.play(74.0, 300)
   player.rest(300)
-  for _ in 0..4 {
-    player.play_shaped(300, sounds.bowed, at => {
-      (57.0, 0.06 * min(0.3 + min(at, 300.0 - at) / 40.0, 1.0))
-    })
-  }
-
+  for _ in 0..4 { player.play_stroke(57.0, 300, volume: 0.06) }
   player.rest(100)
   player.play_softly(64.0, 600, 26)
   player.hiss(15, seed: 7, volume: 0.05)
@@ -640,7 +635,7 @@ test "soft strokes, and a soft note with a scratch in it, aren't a broken hum" w
 
 test "a vibrato doesn't hide a quaver that's 90 cents from the notes around it" with scenarios {
   moves = [hold(79.0, 260), hold(78.1, 130), hold(79.0, 260)]
-  played = slurred(moves, 30, Wave { tenths_of_hertz: 65, lingers: true })
+  played = slurred(moves, 30, Wave { hertz: 6.5, lingers: true })
   expect_printed("--reference 440 --abc reel --quaver-ms 130", played.text(), """
     X:1
     T:Untitled
@@ -715,10 +710,7 @@ test "a treble's two quick strokes are ornaments" with scenarios {
   // The wave's phase decides which frame is the quietest. This one begins a sample into its cycle.
   var player = Player(8000, phase: sounds.hertz_of(76.0) / 8000.0)
   player.rest(50)
-  for ms in [130, 130, 60, 60, 140] {
-    player.play_shaped(ms, sounds.bowed, at => (76.0, min(0.3 + min(at, F64(ms) - at) / 40.0, 1.0)))
-  }
-
+  for ms in [130, 130, 60, 60, 140] { player.play_stroke(76.0, ms) }
   player.rest(50)
   expect_printed("", player.text(), """
     Reference: A4 = 440.0 Hz (0 cents from 440)

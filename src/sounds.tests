@@ -39,6 +39,21 @@ pub fn Player.play_softly(edit self, note: F64, ms: Int, decibels: Int, harmonic
   @play_shaped(ms, harmonics, _ => (note, 10.0.pow(F64(-decibels) / 20.0)))
 }
 
+// Plays one bow stroke. It swells from `edge` of its volume, at a pace that would take `ramp_ms`
+// from silence, and fades back to that at its end.
+pub fn Player.play_stroke(
+  edit self,
+  note: F64,
+  ms: Int,
+  volume: F64 = 1.0,
+  edge: F64 = 0.3,
+  ramp_ms: Int = 40,
+) {
+  @play_shaped(ms, bowed, at => {
+    (note, volume * min(edge + min(at, F64(ms) - at) / F64(ramp_ms), 1.0))
+  })
+}
+
 // Each is a note and its length.
 pub fn played(notes: [(F64, Int)], rate: Rate = 22_050) -> Player {
   played_softly(notes.map(((note, ms)) => (note, ms, 0)), rate)

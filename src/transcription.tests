@@ -1,7 +1,8 @@
 // These tests go all the way from sound to notes.
 import math
 import random
-import ./slurring { Move, SlideShape, Wave, hold, slurred }
+import ./repeating { Dip, repeated, stroke_ms }
+import ./slurring { Move, SlideShape, VibratoCents, Wave, hold, slur, slurred, usual_wave }
 import ./hearing { Heard, expect_tune, heard, name_of, outline_of }
 import ./sounds { Player, hum_volume, played, played_softly }
 import ./tunes { CutRise, Recorder, Tone, Tune }
@@ -134,12 +135,7 @@ test "a long, low note is taken for hum once it's 20 dB quieter than the loud pl
 
 test "soft strokes of one low note don't add up to a hum" {
   var player = played([(74.0, 300)], 8000)
-  for _ in 0..4 {
-    player.play_shaped(300, sounds.bowed, at => {
-      (57.0, 0.06 * min(0.3 + min(at, 300.0 - at) / 40.0, 1.0))
-    })
-  }
-
+  for _ in 0..4 { player.play_stroke(57.0, 300, volume: 0.06) }
   expect heard(player).outline() == "D5 A3 A3 A3 A3"
 }
 
@@ -187,14 +183,9 @@ test "a brief note at any harmonic of a hum is listed, at either end of a phrase
   }
 }
 
-// Plays one bow stroke, which swells from a third of its volume and fades back to that.
-fn Player.stroke(edit self, note: F64, ms: Int) {
-  @play_shaped(ms, sounds.bowed, at => (note, min(0.3 + min(at, F64(ms) - at) / 40.0, 1.0)))
-}
-
 test "bowing tells repeated notes apart, and keeps a treble" {
   var player = Player()
-  for ms in [130, 130, 60, 60, 140] { player.stroke(76.0, ms) }
+  for ms in [130, 130, 60, 60, 140] { player.play_stroke(76.0, ms) }
   expect heard(player).outline() == "E5 E5 (E5) (E5) E5"
 }
 
@@ -209,21 +200,6 @@ test "three strokes of one note are three notes, though the string rings on betw
 }
 
 type StrokeCount = Int where 2 <= it <= 3
-type DipDecibels = Int where 14 <= it <= 35
-type RampMs = Int where 20 <= it <= 150
-type RingMs = Int where 10 <= it <= 150
-type VibratoCents = Int where 0 <= it <= 35
-
-// The sound fades between two strokes, rings on quietly, and swells again.
-data Dip { decibels: DipDecibels, fade_ms: RampMs, ring_ms: RingMs, swell_ms: RampMs }
-
-fn Dip.ms(self) -> Int { @fade_ms + @ring_ms + @swell_ms }
-
-// The volume, that many milliseconds after the dip begins. It's 1 before and after the dip.
-fn Dip.volume(self, at: F64) -> F64 {
-  depth = min(at / F64(@fade_ms), (F64(@ms()) - at) / F64(@swell_ms)).clamp(0.0, 1.0)
-  10.0.pow(-depth * F64(@decibels) / 20.0)
-}
 
 test "each stroke of a repeated note is a main note, however gently the sound dips between them" (
   note: tunes.FiddleNote,
@@ -232,17 +208,11 @@ test "each stroke of a repeated note is a main note, however gently the sound di
   dip: Dip,
   vibrato: VibratoCents,
 ) {
-  (held_ms, period_ms) = (100, 100 + dip.ms())
-  var player = Player()
-  player.play_shaped(count * period_ms - dip.ms(), tone.harmonics(), at => {
-    swing = F64(vibrato) / 100.0 * (math.tau * at / 170.0).sin()
-    (F64(note) + swing, dip.volume(at.floor_mod(F64(period_ms)) - F64(held_ms)))
-  })
-
-  found = heard(player).events.filter(event => event.note is not none)
+  found =
+    heard(repeated(note, count, dip, tone, vibrato)).events.filter(event => event.note is not none)
   expect found.size == count
   for stroke, event in found {
-    middle_ms = stroke * period_ms + held_ms / 2
+    middle_ms = stroke * (stroke_ms + dip.ms()) + stroke_ms / 2
     expect event.note?.role == :main and 5 * event.start <= middle_ms < 5 * event.end
   }
 }
@@ -250,19 +220,14 @@ test "each stroke of a repeated note is a main note, however gently the sound di
 test "the ringing between two strokes isn't a third, though a sudden fade parts it from them" {
   note = each(55, 58)
   (tone, vibrato, dip) = each(
-    (Tone.nasal, 0.0, Dip { decibels: 22, fade_ms: 20, ring_ms: 10, swell_ms: 20 }),
-    (Tone.nasal, 0.0, Dip { decibels: 22, fade_ms: 20, ring_ms: 100, swell_ms: 20 }),
-    (Tone.mellow, 0.24, Dip { decibels: 22, fade_ms: 20, ring_ms: 10, swell_ms: 20 }),
-    (Tone.mellow, 0.33, Dip { decibels: 34, fade_ms: 20, ring_ms: 10, swell_ms: 30 }),
-    (Tone.nasal, 0.06, Dip { decibels: 16, fade_ms: 96, ring_ms: 138, swell_ms: 22 }),
-    (Tone.reedy, 0.11, Dip { decibels: 31, fade_ms: 30, ring_ms: 20, swell_ms: 40 }),
+    (Tone.nasal, 0, Dip { decibels: 22, fade_ms: 20, ring_ms: 10, swell_ms: 20 }),
+    (Tone.nasal, 0, Dip { decibels: 22, fade_ms: 20, ring_ms: 100, swell_ms: 20 }),
+    (Tone.mellow, 24, Dip { decibels: 22, fade_ms: 20, ring_ms: 10, swell_ms: 20 }),
+    (Tone.mellow, 33, Dip { decibels: 34, fade_ms: 20, ring_ms: 10, swell_ms: 30 }),
+    (Tone.nasal, 6, Dip { decibels: 16, fade_ms: 96, ring_ms: 138, swell_ms: 22 }),
+    (Tone.reedy, 11, Dip { decibels: 31, fade_ms: 30, ring_ms: 20, swell_ms: 40 }),
   )
-  var player = Player()
-  player.play_shaped(200 + dip.ms(), tone.harmonics(), at => {
-    (F64(note) + vibrato * (math.tau * at / 170.0).sin(), dip.volume(at - 100.0))
-  })
-
-  expect heard(player).outline() == "{name_of(note)} {name_of(note)}"
+  expect heard(repeated(note, 2, dip, tone, vibrato)).outline() == "{name_of(note)} {name_of(note)}"
 }
 
 test "a faint echo isn't a note where it favors an octave, or is bent out of tune" {
@@ -281,9 +246,7 @@ test "a faint echo isn't a note where it favors an octave, or is bent out of tun
 
 test "ringing is measured against the stroke before it, and not the ringing before that" {
   dip = Dip { decibels: 24, fade_ms: 20, ring_ms: 139, swell_ms: 21 }
-  var player = Player()
-  player.play_shaped(660, sounds.bowed, at => (57.0, dip.volume(at.floor_mod(280.0) - 100.0)))
-  expect heard(player).outline() == "A3 A3 A3"
+  expect heard(repeated(57, 3, dip)).outline() == "A3 A3 A3"
 }
 
 test "a note's faint echo in a rest isn't a note" {
@@ -379,7 +342,7 @@ test "a quaver at any other pitch is listed, though it's played softly" (
 test "a long note with vibrato and a pulsing bow is one note" {
   var player = Player()
   player.play_shaped(700, sounds.bowed, at => {
-    swing = (math.tau * at / 170.0).sin()
+    swing = usual_wave.swing(at)
     (71.0 + 0.3 * swing, 1.0 + 0.4 * swing)
   })
 
@@ -419,11 +382,7 @@ test "each slurred note is a main note, whatever its vibrato" (
 }
 
 test "the least step between quavers is found under the widest vibrato, wherever it falls" {
-  wave = Wave {
-    tenths_of_hertz: each(50, 60, 80),
-    phase: 20 * each(0..18),
-    lingers: each(false, true),
-  }
+  wave = Wave { hertz: each(5.0, 6.0, 8.0), phase: 20 * each(0..18), lingers: each(false, true) }
 
   slurs = List.filled_by(3, at => Slur { cents: 90, is_upward: at == 1, ms: 130 })
   expect_steps(71, slurs, 35, wave, :bowed)
@@ -469,19 +428,12 @@ test "a note that really is that high keeps its octave" {
 }
 
 test "a slow slide of a tone isn't a main note of its own" {
-  (distance, ms) = (each(-2.0, 2.0), each(150.0, 300.0))
+  (from, ms) = (each(76.0, 80.0), each(150, 300))
   var player = Player()
-  player.play_shaped(700, sounds.bowed, at => (78.0 + distance * max(1.0 - at / ms, 0.0), 1.0))
+  slur(edit player, [Move { from, to: 78.0, ms }, hold(78.0, 700 - ms)])
   notes = heard(player).notes()
   expect notes.map(note => note.role) == [:slide, :main]
   expect notes[1].tuning.name() == "F#5" and notes[1].tuning.cents == 0
-}
-
-// Slides that many semitones up to the note, and holds it for 450 ms.
-fn Player.slide_into(edit self, note: F64, semitones: F64, ms: Int, shape: SlideShape) {
-  @play_shaped(ms + 450, sounds.bowed, at => {
-    (note - semitones * shape.left(min(at / F64(ms), 1.0)), 1.0)
-  })
 }
 
 type SlideNote = Int where 59 <= it <= 83
@@ -496,7 +448,9 @@ test "the only main note in a slide of any shape is the one that it reaches" (
   is_upward: Bool,
 ) {
   var player = Player()
-  player.slide_into(F64(note), F64(if is_upward { cents } else { -cents }) / 100.0, ms, shape)
+  to = F64(note)
+  from = to + F64(if is_upward { -cents } else { cents }) / 100.0
+  slur(edit player, [Move { from, to, ms, shape }, hold(to, 450)])
   mains = heard(player).notes().filter(found => found.role is :main)
   expect mains.size == 1 and (mains[0].tuning.measured - 100 * note).abs() <= 2
 }
@@ -504,7 +458,7 @@ test "the only main note in a slide of any shape is the one that it reaches" (
 test "a slide that starts gently isn't taken for an open string" {
   var player = played([(71.0, 300)])
   player.rest(100)
-  player.slide_into(78.0, 2.0, 250, :eased)
+  slur(edit player, [Move { from: 76.0, to: 78.0, ms: 250, shape: :eased }, hold(78.0, 450)])
   result = heard(player)
   expect result.notes().map(note => note.role) == [:main, :slide, :main]
   expect result.reference == 0
@@ -512,18 +466,12 @@ test "a slide that starts gently isn't taken for an open string" {
 
 test "a stroke with a vibrato isn't a slide because a sudden stop bends its last frames" {
   dip = Dip { decibels: 14, fade_ms: 76, ring_ms: 19, swell_ms: 20 }
-  var player = Player()
-  player.play_shaped(315, Tone.mellow.harmonics(), at => {
-    (64.0 + 0.28 * (math.tau * at / 170.0).sin(), dip.volume(at - 100.0))
-  })
-
-  expect heard(player).notes().map(note => note.role) == [:main, :main]
+  expect heard(repeated(64, 2, dip, :mellow, 28)).notes().map(note => note.role) == [:main, :main]
 }
 
 test "a note that's held before it slides away is still a main note" {
   var player = Player()
-  player.play(76.0, 200)
-  player.play_shaped(300, sounds.bowed, at => (76.0 + 2.0 * min(at / 100.0, 1.0), 1.0))
+  slur(edit player, [hold(76.0, 200), Move { from: 76.0, to: 78.0, ms: 100 }, hold(78.0, 200)])
   mains = heard(player).notes().filter(note => note.role is :main)
   expect mains.map(note => note.tuning.name()) == ["E5", "F#5"]
 }
@@ -559,7 +507,7 @@ test "with a slight vibrato, a slide of a tone gives no main note before the one
 
 test "a slide that a slow vibrato all but stills for 110 ms isn't a held quaver" {
   glide = Glide { ms: 296, shape: :hastening, is_upward: false }
-  player = slurred(glide.moves_from(75), 12, Wave { tenths_of_hertz: 50, phase: 232 })
+  player = slurred(glide.moves_from(75), 12, Wave { hertz: 5.0, phase: 232 })
   expect heard(player).notes().map(note => note.role) == [:slide, :main]
 }
 
@@ -980,9 +928,7 @@ test "soft playing isn't a hum, however it comes back to one pitch" (
     }
 
     dip = if repeat is :strokes(depth) { 10.0.pow(F64(-depth) / 20.0) } else { 1.0 }
-    player.play_shaped(length, sounds.bowed, at => {
-      (pitch, volume * min(dip + min(at, F64(length) - at) / 30.0, 1.0))
-    })
+    player.play_stroke(pitch, length, volume, edge: dip, ramp_ms: 30)
   }
 
   expect heard(player).notes().count(found => found.role is :main) == 1 + count
@@ -992,9 +938,7 @@ test "soft strokes don't add up to a hum where the bow changes under the 40 dB l
   var player = played([(86.0, 200)], 8000)
   player.rest(300)
   for _ in 0..10 {
-    player.play_shaped(130, sounds.bowed, at => {
-      (55.0, 0.02 * min(0.224 + min(at, 130.0 - at) / 30.0, 1.0))
-    })
+    player.play_stroke(55.0, 130, volume: 0.02, edge: 0.224, ramp_ms: 30)
   }
 
   expect heard(player).outline() == "D6" + " G3".repeat(10)
@@ -1064,7 +1008,7 @@ test "a note that crosses an edge of the part is listed as far as the edge, and 
 
 test "a slide is still one if the part ends before the note that it reaches" {
   var player = Player(8000)
-  player.slide_into(74.0, 2.0, 200, :straight)
+  slur(edit player, [Move { from: 72.0, to: 74.0, ms: 200 }, hold(74.0, 450)])
   expect heard(player, 0, 60).notes().map(note => note.role) == [:slide]
 }
 
