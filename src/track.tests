@@ -1,3 +1,5 @@
+import ./hearing { heard }
+import ./sounds { Player, played }
 import ./yin { Aperiodicity }
 
 fn frame_of(dips: [(Pitch, Aperiodicity)]) -> Frame {
@@ -185,4 +187,46 @@ test "no path is cheaper than the one that's found" (drawn: FewFrames) {
 
   expect path_cost(trellis, cheapest_path(trellis))
     == paths.map(path => path_cost(trellis, path)).min()
+}
+
+// The rest of these tests go all the way from sound to notes.
+
+test "the last note's echo doesn't drag the next one down to a pitch that they share" {
+  var player = played([(73.0, 150), (78.0, 150)])
+  var echo = Player()
+  echo.rest(150)
+  echo.play_shaped(150, sounds.bowed, at => (73.0, 0.45 * (-at / 70.0).exp()))
+  player.mix(echo)
+  expect heard(player).outline() == "C#5 F#5"
+}
+
+test "a leap down to a G string note with a weak fundamental is followed" {
+  var player = Player()
+  player.play(69.0, 130)
+  player.play_shaped(130, [0.15, 1.0, 0.35, 0.4, 0.15], _ => (57.0, 1.0))
+  player.play(69.0, 130)
+  expect heard(player).outline() == "A4 A3 A4"
+}
+
+test "a bright fiddle's ringing body isn't taken for the note" {
+  var player = Player()
+  player.play_shaped(150, [1.0, 0.7, 0.5, 0.3, 0.2, 0.2, 0.3, 1.0, 6.0, 1.0], _ => (62.0, 1.0))
+  expect heard(player).outline() == "D4"
+}
+
+test "a note that really is that high keeps its octave" {
+  expect heard(played([(93.0, 100), (100.0, 100)])).outline() == "A6 E7"
+}
+
+test "a brief note after a rest isn't put in the octave of the note before the rest" {
+  (before, brief, after, expected) = each(
+    (59.0, 71.0, 76.0, "B3 (B4) E5"),
+    (62.0, 81.0, 88.0, "D4 (A5) E6"),
+    (62.0, 74.0, 67.0, "D4 (D5) G4"),
+  )
+  var player = played([(before, 150)])
+  player.rest(each(40, 3000))
+  player.play(brief, 30)
+  player.play(after, 150)
+  expect heard(player).outline() == expected
 }

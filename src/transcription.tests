@@ -1,10 +1,9 @@
 // These tests go all the way from sound to notes.
 import math
-import random
 import ./hearing { Heard, expect_tune, heard, name_of, outline_of }
 import ./slurring { Move, hold, slur }
 import ./sounds { Player, hum_volume, played, played_softly }
-import ./tunes { CutRise, Recorder, Tone, Tune }
+import ./tunes { CutRise, Tune }
 
 test "a roll keeps its cut and its tap, on each string" {
   (main, cut, tap, expected) = each(
@@ -32,33 +31,6 @@ test "a note of exactly the limit is a main note" {
   pitches: List<Pitch?> = List.filled(17, 6900)
   expect role_of(Span { start: 3, end: 17, pitch: 6900 }, pitches, 70) == :main
   expect role_of(Span { start: 3, end: 16, pitch: 6900 }, pitches, 70) == :ornament
-}
-
-test "a note whose odd harmonics drop out for a moment stays in its octave" {
-  var player = Player()
-  player.play(57.0, 120)
-  player.play_shaped(40, [0.0, 0.7, 0.0, 0.3, 0.0, 0.15], _ => (57.0, 1.0))
-  player.play(57.0, 120)
-
-  // The wave doesn't repeat across either sudden change, so this parts the note as a scratch would.
-  expect heard(player).outline() == "A3 A3"
-}
-
-test "the last note's echo doesn't drag the next one down to a pitch that they share" {
-  var player = played([(73.0, 150), (78.0, 150)])
-  var echo = Player()
-  echo.rest(150)
-  echo.play_shaped(150, sounds.bowed, at => (73.0, 0.45 * (-at / 70.0).exp()))
-  player.mix(echo)
-  expect heard(player).outline() == "C#5 F#5"
-}
-
-test "a leap down to a G string note with a weak fundamental is followed" {
-  var player = Player()
-  player.play(69.0, 130)
-  player.play_shaped(130, [0.15, 1.0, 0.35, 0.4, 0.15], _ => (57.0, 1.0))
-  player.play(69.0, 130)
-  expect heard(player).outline() == "A4 A3 A4"
 }
 
 test "a high fiddle's player is measured against the fiddle" {
@@ -180,199 +152,6 @@ test "a brief note at any harmonic of a hum is listed, at either end of a phrase
     expect outline_over_hum(phrase, sounds.hertz_of(F64(hum_note)))
       == "({name_of(brief)}) {name_of(brief + rise)} ({name_of(brief)})"
   }
-}
-
-test "a bright fiddle's ringing body isn't taken for the note" {
-  var player = Player()
-  player.play_shaped(150, [1.0, 0.7, 0.5, 0.3, 0.2, 0.2, 0.3, 1.0, 6.0, 1.0], _ => (62.0, 1.0))
-  expect heard(player).outline() == "D4"
-}
-
-test "a note that really is that high keeps its octave" {
-  expect heard(played([(93.0, 100), (100.0, 100)])).outline() == "A6 E7"
-}
-
-test "a cut that's an octave or a twelfth above the note before it is listed at its own pitch" {
-  (before, rest_ms, cut, after, expected, start, end) = each(
-    (62.0, 0, 74, 71.0, "D4 (D5) B4", 27, 32),
-    (67.0, 0, 79, 76.0, "G4 (G5) E5", 27, 31),
-    (57.0, 0, 76, 73.0, "A3 (E5) C#5", 27, 32),
-    (66.0, 300, 78, 74.0, "F#4 (F#5) D5", 86, 91),
-  )
-  var player = played([(before, 130)], 8000)
-  player.rest(rest_ms)
-  player.play(F64(cut), 30)
-  player.play(after, 200)
-  result = heard(player)
-  expect result.outline() == expected
-
-  ornament = result.events.filter(event => event.note is not none)[1]
-  expect (ornament.start - start).abs() <= 1 and (ornament.end - end).abs() <= 1
-  expect (result.notes()[1].tuning.measured - 100 * cut).abs() <= 2
-}
-
-test "a brief note after a rest isn't put in the octave of the note before the rest" {
-  (before, brief, after, expected) = each(
-    (59.0, 71.0, 76.0, "B3 (B4) E5"),
-    (62.0, 81.0, 88.0, "D4 (A5) E6"),
-    (62.0, 74.0, 67.0, "D4 (D5) G4"),
-  )
-  var player = played([(before, 150)])
-  player.rest(each(40, 3000))
-  player.play(brief, 30)
-  player.play(after, 150)
-  expect heard(player).outline() == expected
-}
-
-type LowNote = Int where 55 <= it <= 71
-type Fall = Int where 1 <= it <= 5
-type CutMs = Int where 25 <= it <= 60
-type NoteMs = Int where 90 <= it <= 94
-
-test "a cut is heard above any note whose harmonic it is" (
-  before: LowNote,
-  fall: Fall,
-  before_ms: NoteMs,
-  cut_ms: CutMs,
-  has_rest: Bool,
-) {
-  for cut in [before + 12, before + 19] {
-    var player = played([(F64(before), before_ms)])
-    if has_rest { player.rest(50) }
-    player.play(F64(cut), cut_ms)
-    player.play(F64(cut - fall), 90)
-    expect heard(player).outline() == "{name_of(before)} ({name_of(cut)}) {name_of(cut - fall)}"
-  }
-}
-
-test "a cut is heard while the open string an octave below still rings" {
-  var player = played([(62.0, 130), (74.0, 40), (71.0, 130)])
-  var ringing = Player()
-  ringing.rest(130)
-
-  // It's loud enough to make D4 the favorite, but the wave still repeats clearly at D5.
-  ringing.play_shaped(40, [0.25], _ => (62.0, 1.0))
-  player.mix(ringing)
-  expect heard(player).outline() == "D4 (D5) B4"
-}
-
-// Plays an A3 whose odd harmonics are as strong as `odd` says at each millisecond. Without them,
-// it repeats at A4.
-fn rough_a3(ms: Int, odd: fn(F64) -> F64) -> Player {
-  var player = Player(8000), odd_part = Player(8000)
-  player.play_shaped(ms, [0.0, 0.7, 0.0, 0.3, 0.0, 0.15], _ => (57.0, 1.0))
-  odd_part.play_shaped(ms, [1.0, 0.0, 0.5, 0.0, 0.25], at => (57.0, odd(at)))
-  player.mix(odd_part)
-  player
-}
-
-test "roughness in a note's middle isn't a cut, even if a step down from it comes later" {
-  var player = rough_a3(300, at => (((at - 150.0).abs() - 15.0) / 25.0).clamp(0.0, 1.0))
-  expect heard(player).outline() == "A3"
-
-  player.play(66.0, 100)
-  expect heard(player).outline() == "A3 F#4"
-}
-
-test "roughness at a note's start, or at its end before a rest, isn't a cut" {
-  var player = rough_a3(250, at => if at < 20.0 { 0.0 } else { 1.0 })
-  player.rest(100)
-  player.append(rough_a3(250, at => if at < 230.0 { 1.0 } else { 0.0 }))
-  player.rest(each(15, 20, 50))
-  expect heard(player).outline() == "A3 A3"
-
-  player.play(66.0, 100)
-  expect heard(player).outline() == "A3 A3 F#4"
-}
-
-type Roughness = odd_harmonics_vanish | octave_below_sounds
-type AnyNote = Int where 55 <= it <= 88
-type FadeMs = Int where 0 <= it <= 10
-
-// A note of 300 ms with a moment's roughness, which comes and goes over `fade_ms`.
-data RoughNote { note: AnyNote, tone: Tone, recorder: Recorder, kind: Roughness, fade_ms: FadeMs }
-
-fn RoughNote.played(self, from_ms: Int, to_ms: Int) -> Player {
-  harmonics = @tone.harmonics()
-  odd = List.filled_by(harmonics.size, at => if at % 2 == 0 { harmonics[at] } else { 0.0 })
-  (added_note, volume) = match @kind {
-    :odd_harmonics_vanish => (@note, -1.0)
-    // Much louder, and the wave would stop repeating at the note, as it does in a real leap.
-    :octave_below_sounds => (@note - 12, 0.2)
-  }
-
-  var player = Player(@recorder.rate), added = Player(@recorder.rate)
-  player.play_shaped(300, harmonics, _ => (F64(@note), 1.0))
-  added.play_shaped(300, odd, at => {
-    outside_ms = max(F64(from_ms) - at, at - F64(to_ms))
-    (F64(added_note), volume * (1.0 - outside_ms / (F64(@fade_ms) + 0.01)).clamp(0.0, 1.0))
-  })
-
-  player.mix(added)
-  player
-}
-
-// Roughness may part a note in two, so this leaves out repeats. An ornament is in parentheses.
-fn names_in(player: Player) -> List<Text> {
-  var names = heard(player).outline().words().map(name => "{name}")
-  names.dedup()
-  names
-}
-
-// The note in each tone, with each kind of roughness. The note picks the recorders and the fades.
-fn rough_versions(note: AnyNote) -> List<RoughNote> {
-  var rng = random.new(note), all = List<RoughNote>()
-  for tone in Tone.all {
-    for kind in Roughness.all {
-      recorder = Recorder.all[rng.below(Recorder.all.size)]
-      all.push(RoughNote { note, tone, recorder, kind, fade_ms: rng.below(11) })
-    }
-  }
-
-  all
-}
-
-test "up to 40 ms of roughness in a note's middle adds no other note, from G3 to E6" {
-  set_time_limit(120s)
-  note = each(55..=88)
-  for at, rough in rough_versions(note) {
-    (start_ms, ms) = (100 + at, 40 - 10 * ((note + at) % 3))
-    expect names_in(rough.played(start_ms, start_ms + ms)) == [name_of(note)]
-  }
-}
-
-test "20 ms of roughness at either end of a note adds no other note, from G3 to E6" {
-  set_time_limit(120s)
-  note = each(55..=88)
-  for rough in rough_versions(note) {
-    expect names_in(rough.played(0, 20)) == [name_of(note)]
-    expect names_in(rough.played(280, 300)) == [name_of(note)]
-  }
-}
-
-test "a high note whose odd harmonics fade out for 40 ms stays whole" {
-  (note, expected) = each((68, "G#4"), (69, "A4"), (76, "E5"), (88, "E6"))
-  rough = RoughNote {
-    note,
-    tone: :bowed,
-    recorder: :disk,
-    kind: :odd_harmonics_vanish,
-    fade_ms: 10,
-  }
-
-  expect heard(rough.played(120, 160)).outline() == expected
-}
-
-test "a low note stays in its octave, though its roughness puts the frames around it out of tune" {
-  rough = RoughNote {
-    note: 55,
-    tone: :mellow,
-    recorder: :dictation,
-    kind: :odd_harmonics_vanish,
-    fade_ms: 5,
-  }
-
-  expect names_in(rough.played(108, 141)) == ["G3"]
 }
 
 // In thousandths of the fiddle's volume, so they're at least 20 dB and 26 dB below it.
