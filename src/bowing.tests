@@ -1,6 +1,6 @@
 // These tests go all the way from sound to notes.
 import ./hearing { heard }
-import ./repeating { Dip, repeated, stroke_ms }
+import ./repeating { BowChange, repeated, stroke_ms }
 import ./slurring { VibratoCents, usual_wave }
 import ./sounds { Player, played }
 import ./tunes { Tone }
@@ -27,7 +27,7 @@ test "each stroke of a repeated note is a main note, however gently the sound di
   note: tunes.FiddleNote,
   tone: Tone,
   count: StrokeCount,
-  dip: Dip,
+  dip: BowChange,
   vibrato: VibratoCents,
 ) {
   found =

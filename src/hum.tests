@@ -1,36 +1,29 @@
 import math
+import ./frame_runs { Run, frames_in, pitches_in }
 import ./frames { analyze }
 import ./hearing { expect_tune, heard, name_of, outline_of }
 import ./sounds { Player, hum_volume, played, played_softly }
 import ./track
 import ./tunes { CutRise, Tune }
 
-// Frames in a row, and the pitch that the path gave them.
-data Part { pitch: Pitch?, count: Size, is_faint: Bool, power: F64 = 1.0 }
+fn run_of(pitch: Pitch?, count: Size, is_faint: Bool, power: F64 = 1.0) -> Run {
+  Run { frame: Frame { dips: [], power, full_power: power, is_faint }, pitch, count }
+}
 
-fn faint(pitch: Pitch, count: Size) -> Part { Part { pitch, count, is_faint: true } }
-fn loud(pitch: Pitch, count: Size) -> Part { Part { pitch, count, is_faint: false } }
-fn gap(count: Size) -> Part { Part { pitch: none, count, is_faint: true } }
-fn rest(count: Size) -> Part { Part { ..gap(count), power: 0.1 } }
+fn faint(pitch: Pitch, count: Size) -> Run { run_of(pitch, count, is_faint: true) }
+fn loud(pitch: Pitch, count: Size) -> Run { run_of(pitch, count, is_faint: false) }
+fn gap(count: Size) -> Run { run_of(none, count, is_faint: true) }
+fn rest(count: Size) -> Run { run_of(none, count, is_faint: true, power: 0.1) }
 
 // The pitch and the number of frames of each note that's left.
-fn left(parts: [Part]) -> List<(Int, Int)> {
-  pitches = parts.flat_map(part => List.filled(part.count, part.pitch))
-  frames = parts.flat_map(part => {
-    List.filled(part.count, Frame {
-      dips: [],
-      power: part.power,
-      full_power: part.power,
-      is_faint: part.is_faint,
-    })
-  })
-
-  spans.divide(drop(pitches, find(pitches, frames)))
+fn left(runs: [Run]) -> List<(Int, Int)> {
+  pitches = pitches_in(runs)
+  spans.divide(drop(pitches, find(pitches, frames_in(runs))))
     .filter_map(span => span.pitch.map(found => (Int(found), span.size())))
 }
 
 // That many swings of 100 ms, 40 cents to each side of the pitch.
-fn wavering(pitch: Pitch, count: Size) -> List<Part> {
+fn wavering(pitch: Pitch, count: Size) -> List<Run> {
   List.filled(count, [0, 20, 40, 20, 0, 0, -20, -40, -20, 0])
     .flat_map(swing => swing.map(cents => faint(pitch + cents, 2)))
 }
@@ -46,7 +39,7 @@ test "a hum is a second of one note below C4, and is faint all that time" {
 }
 
 // That many sounds of one pitch, with that between each and the next.
-fn repeated(sound: Part, between: Part, count: Size) -> List<Part> {
+fn repeated(sound: Run, between: Run, count: Size) -> List<Run> {
   List.filled_by(2 * count - 1, at => if at % 2 == 0 { sound } else { between })
 }
 
@@ -59,8 +52,8 @@ test "a second at an even level is a hum if its pitch breaks off three times, or
 }
 
 test "flickers at one scratch are one break" {
-  scratch: List<Part> = [gap(2), faint(6400, 1), gap(2), faint(6400, 1), gap(2)]
-  note: List<Part> = [faint(6400, 100)]
+  scratch: List<Run> = [gap(2), faint(6400, 1), gap(2), faint(6400, 1), gap(2)]
+  note: List<Run> = [faint(6400, 100)]
   expect left(note + scratch + note + scratch + note).size == 3
 }
 
@@ -77,7 +70,7 @@ test "a broken hum's pitch gives it away in the rest of the recording" {
 }
 
 test "a faint sound within a semitone of any hum is dropped, before it or after it" {
-  hums: List<Part> = [gap(1), faint(5350, 200), gap(1), faint(5850, 200), gap(1)]
+  hums: List<Run> = [gap(1), faint(5350, 200), gap(1), faint(5850, 200), gap(1)]
   (near, far) = each((5250, 5249), (5450, 5451), (5750, 5749), (5950, 5951))
   expect left([faint(near, 3)] + hums + [faint(near, 40)]) == []
   expect left([faint(far, 3)] + hums + [loud(near, 40)]) == [(far, 3), (near, 40)]

@@ -1,18 +1,18 @@
 // These tests go all the way from sound to notes.
 import ./hearing { heard, name_of }
-import ./repeating { Dip, repeated }
+import ./repeating { BowChange, repeated }
 import ./sounds { Player, played, played_softly }
 import ./tunes { Tone }
 
 test "the ringing between two strokes isn't a third, though a sudden fade parts it from them" {
   note = each(55, 58)
   (tone, vibrato, dip) = each(
-    (Tone.nasal, 0, Dip { decibels: 22, fade_ms: 20, ring_ms: 10, swell_ms: 20 }),
-    (Tone.nasal, 0, Dip { decibels: 22, fade_ms: 20, ring_ms: 100, swell_ms: 20 }),
-    (Tone.mellow, 24, Dip { decibels: 22, fade_ms: 20, ring_ms: 10, swell_ms: 20 }),
-    (Tone.mellow, 33, Dip { decibels: 34, fade_ms: 20, ring_ms: 10, swell_ms: 30 }),
-    (Tone.nasal, 6, Dip { decibels: 16, fade_ms: 96, ring_ms: 138, swell_ms: 22 }),
-    (Tone.reedy, 11, Dip { decibels: 31, fade_ms: 30, ring_ms: 20, swell_ms: 40 }),
+    (Tone.nasal, 0, BowChange { decibels: 22, fade_ms: 20, ring_ms: 10, swell_ms: 20 }),
+    (Tone.nasal, 0, BowChange { decibels: 22, fade_ms: 20, ring_ms: 100, swell_ms: 20 }),
+    (Tone.mellow, 24, BowChange { decibels: 22, fade_ms: 20, ring_ms: 10, swell_ms: 20 }),
+    (Tone.mellow, 33, BowChange { decibels: 34, fade_ms: 20, ring_ms: 10, swell_ms: 30 }),
+    (Tone.nasal, 6, BowChange { decibels: 16, fade_ms: 96, ring_ms: 138, swell_ms: 22 }),
+    (Tone.reedy, 11, BowChange { decibels: 31, fade_ms: 30, ring_ms: 20, swell_ms: 40 }),
   )
   expect heard(repeated(note, 2, dip, tone, vibrato)).outline() == "{name_of(note)} {name_of(note)}"
 }
@@ -32,7 +32,7 @@ test "a faint echo isn't a note where it favors an octave, or is bent out of tun
 }
 
 test "ringing is measured against the stroke before it, and not the ringing before that" {
-  dip = Dip { decibels: 24, fade_ms: 20, ring_ms: 139, swell_ms: 21 }
+  dip = BowChange { decibels: 24, fade_ms: 20, ring_ms: 139, swell_ms: 21 }
   expect heard(repeated(57, 3, dip)).outline() == "A3 A3 A3"
 }
 

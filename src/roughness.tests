@@ -1,31 +1,29 @@
 import random
+import ./frame_runs { Run, frames_in, pitches_in }
 import ./hearing { heard, name_of }
 import ./sounds { Player }
 import ./tunes { Recorder, Tone }
 import ./yin { Dip }
 
-// Frames in a row, and the pitch that the path gave them.
-data Part { pitch: Pitch?, count: Size, is_rough: Bool = false }
+fn run_of(pitch: Pitch?, count: Size, dips: [Dip]) -> Run {
+  Run { frame: Frame { dips, power: 1.0, full_power: 1.0 }, pitch, count }
+}
 
-fn clean(pitch: Pitch, count: Size) -> Part { Part { pitch, count } }
-fn rough(pitch: Pitch, count: Size) -> Part { Part { pitch, count, is_rough: true } }
-fn gap(count: Size) -> Part { Part { pitch: none, count } }
+fn gap(count: Size) -> Run { run_of(none, count, []) }
 
-fn Part.frame(self) -> Frame {
-  pitch = @pitch else return Frame { dips: [], power: 1.0, full_power: 1.0 }
-  var dips: List<Dip> = [Dip { pitch, aperiodicity: 10 }]
-  if @is_rough {
-    dips.insert(0, Dip { pitch: pitch + 1200, aperiodicity: 190 })
-  }
+fn clean(pitch: Pitch, count: Size) -> Run {
+  run_of(pitch, count, [Dip { pitch, aperiodicity: 10 }])
+}
 
-  Frame { dips, power: 1.0, full_power: 1.0 }
+// It also repeats an octave up.
+fn rough(pitch: Pitch, count: Size) -> Run {
+  above = Dip { pitch: pitch + 1200, aperiodicity: 190 }
+  run_of(pitch, count, [above, Dip { pitch, aperiodicity: 10 }])
 }
 
 // The number of frames in each note that's left.
-fn sizes_left(parts: [Part]) -> List<Int> {
-  pitches = parts.flat_map(part => List.filled(part.count, part.pitch))
-  frames = parts.flat_map(part => List.filled(part.count, part.frame()))
-  spans.divide(drop_patches(pitches, frames))
+fn sizes_left(runs: [Run]) -> List<Int> {
+  spans.divide(drop_patches(pitches_in(runs), frames_in(runs)))
     .filter(span => span.pitch is not none)
     .map(span => span.size())
 }

@@ -1,6 +1,6 @@
 // These tests go all the way from sound to notes.
 import ./hearing { heard }
-import ./repeating { Dip, repeated }
+import ./repeating { BowChange, repeated }
 import ./slurring { Move, SlideShape, VibratoCents, Wave, hold, slur, slurred }
 import ./sounds { Player, played }
 import ./tunes
@@ -43,7 +43,7 @@ test "a slide that starts gently isn't taken for an open string" {
 }
 
 test "a stroke with a vibrato isn't a slide because a sudden stop bends its last frames" {
-  dip = Dip { decibels: 14, fade_ms: 76, ring_ms: 19, swell_ms: 20 }
+  dip = BowChange { decibels: 14, fade_ms: 76, ring_ms: 19, swell_ms: 20 }
   expect heard(repeated(64, 2, dip, :mellow, 28)).notes().map(note => note.role) == [:main, :main]
 }
 
