@@ -1,9 +1,10 @@
 import random
-import ./listings
-import ./plain_abc
 import ./abc_reader { Reach }
+import ./listings
+import ./notes { Note, Role }
+import ./plain_abc
+import ./transcription { Event }
 import ./tune_shorthand
-import ./transcription { Event, Note, Role }
 import ./tuning { Tuning }
 
 fn written(shorthand: Str, style: Style) -> Text {

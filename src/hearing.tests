@@ -1,8 +1,9 @@
 // Takes a made-up recording all the way from sound to notes, and sums up what was heard.
 import ./frames
+import ./notes { Note }
 import ./parts { Part }
 import ./sounds { Player }
-import ./transcription { Event, Note, Settings }
+import ./transcription { Event, Settings }
 import ./tunes { Tune }
 import ./tuning { Reference, Tuning }
 

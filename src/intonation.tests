@@ -1,5 +1,5 @@
+import ./notes { Note, Role }
 import ./pitch { Pitch }
-import ./transcription { Note, Role }
 
 fn placed(notes: [(Pitch, Role)]) -> List<Placement> {
   placements(List.filled_by(notes.size, at => {

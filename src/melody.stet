@@ -1,6 +1,7 @@
 // Groups the report's notes as a collector writes them: main notes, with their rolls and graces.
 import ./frames { frame_ms }
-import ./transcription { Event, Role }
+import ./notes { Role }
+import ./transcription { Event }
 import ./tuning { Tuning }
 
 // One of the report's notes, over the frames from `start` up to but not including `end`.

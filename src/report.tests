@@ -1,5 +1,5 @@
 import ./listings
-import ./transcription { Note, Role }
+import ./notes { Note, Role }
 import ./tuning { Tuning }
 
 fn note_at(start: Size, end: Size, measured: Pitch, role: Role = :main) -> Event {

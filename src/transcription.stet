@@ -1,16 +1,11 @@
-// Turns a recording's frames into named main notes and ornaments.
-import ./frames { Frame, frame_ms }
+// Lists a part of a recording as notes and unpitched stretches, against the fiddle's reference.
+import ./cleaning { is_plain_note, note_pitches }
+import ./frames { Frame }
+import ./notes { Note }
 import ./parts { Part }
 import ./pitch { Pitch }
-import ./slides
 import ./spans { Span }
-import ./tuning { Reference, Tuning }
-import ./cleaning { is_plain_note, note_pitches }
-
-// A slide is too long for an ornament, but only passes through its pitch on the way to another.
-pub type Role = main | ornament | slide
-
-pub data Note { tuning: Tuning, role: Role }
+import ./tuning { Reference, Witness, are_in_tune }
 
 // The frames from `start` up to but not including `end`, which are unpitched if there's no note.
 pub data Event { start: Size, end: Size, note: Note? }
@@ -32,11 +27,9 @@ spec fn Event.is_cut_from(self, span: Span, part: Part) -> Bool {
     and (@note is none) == (span.pitch is none)
 }
 
-// The pitch is the median of the note's frames, or of those that a main note holds after a slide.
-spec fn is_tuning_of(measured: Pitch, span: Span, role: Role, pitches: [Pitch?]) -> Bool {
-  held = if role is :main { slides.held_part(span, pitches) else span } else { span }
-  span.start <= held.start <= held.end <= span.end <= pitches.size
-    and spans.is_median(measured, pitches[held.start..held.end])
+// The event is cut from the span, and any note in it is right for that whole span.
+spec fn Event.is_of(self, span: Span, part: Part, pitches: [Pitch?], ornament_ms: Int) -> Bool {
+  @is_cut_from(span, part) and if @note is some(note) { note.fits(span, pitches, ornament_ms) }
 }
 
 // The whole recording's notes and unpitched stretches, whichever part is listed.
@@ -48,10 +41,8 @@ spec fn Transcription.has_note_in(self, start: Int, end: Int) -> Bool {
   }
 }
 
-spec fn are_in_tune(events: [Event], fiddle: Int) -> Bool {
-  every event in events {
-    if event.note is some(note) { (note.tuning.measured - fiddle) % 100 == 0 }
-  }
+spec fn measured_pitches(events: [Event]) -> [Pitch] {
+  events.filter_map(event => event.note?.tuning.measured)
 }
 
 // Lists the part. Its notes are found in the whole recording, since a hum may show itself only
@@ -123,7 +114,7 @@ pub fn transcribe(frames: [Frame], part: Part, settings: Settings) -> Transcript
     if event.note is some(note) {
       any span in whole_spans(frames) {
         event.is_cut_from(span, part)
-          and is_tuning_of(note.tuning.measured, span, note.role, note_pitches(frames))
+          and notes.is_tuning_of(note.tuning.measured, span, note.role, note_pitches(frames))
       }
     }
   }
@@ -163,7 +154,7 @@ pub fn transcribe(frames: [Frame], part: Part, settings: Settings) -> Transcript
 
   // If the notes are all in tune with a fiddle, however that's tuned, none is shown sharp or flat.
   claim every fiddle in -50..50 {
-    if settings.reference is none and are_in_tune(result.events, fiddle) {
+    if settings.reference is none and are_in_tune(measured_pitches(result.events), fiddle) {
       every event in result.events {
         if event.note is some(note) { note.tuning.cents == 0 }
       }
@@ -173,19 +164,20 @@ pub fn transcribe(frames: [Frame], part: Part, settings: Settings) -> Transcript
   pitches = note_pitches(frames)
   tiles = spans.divide(pitches)
   all = part.spans_among(tiles)
-  readings = all.map(span => reading_of(span, pitches, settings.ornament_ms))
-  reference = settings.reference else reference_from(readings, part)
-  events = readings.map(reading => Event {
-    start: part.trim(reading.span).start,
-    end: part.trim(reading.span).end,
-    note: reading.span.pitch.map(measured => Note {
-      tuning: Tuning(measured, reference else panic("any note gives a reference")),
-      role: reading.role else panic("a note has a role"),
-    }),
+  at_440 = all.map(span => Event {
+    start: part.trim(span).start,
+    end: part.trim(span).end,
+    note: notes.of(span, pitches, settings.ornament_ms),
   })
 
-  prove every at, span in all { readings[at].is_of(span, pitches, settings.ornament_ms) }
-  prove every at, span in all { events[at].is_cut_from(span, part) }
+  reference = settings.reference else reference_from(at_440)
+  events = if reference is some(found) { named_against(at_440, found) } else { at_440 }
+
+  prove every at, span in all { events[at].is_of(span, part, pitches, settings.ornament_ms) }
+  prove every event in events {
+    any span in tiles { event.is_of(span, part, pitches, settings.ornament_ms) }
+  }
+
   prove every span in tiles {
     if part.overlaps(span) {
       any event in events { event.is_cut_from(span, part) }
@@ -196,12 +188,11 @@ pub fn transcribe(frames: [Frame], part: Part, settings: Settings) -> Transcript
     covered_once(events, part.start, frame)
   }
 
-  prove every at, reading in readings { reading.span.pitch == events[at].note?.tuning.measured }
-  prove every fiddle in -50..50 {
-    if are_in_tune(events, fiddle) { agree_with(readings, fiddle) }
+  prove every at in 0..events.size {
+    if events[at].note is some(note) { note.tuning.reference == reference }
   }
 
-  prove if reference is some(found) and agree_with(readings, found) {
+  prove if reference is some(found) and are_in_tune(measured_pitches(events), found) {
     every event in events {
       if event.note is some(note) { note.tuning.cents == 0 }
     }
@@ -225,58 +216,29 @@ proof fn covered_once(events: [Event], start: Int, frame: Int) {
 
 // Only a main note is aimed at a pitch, so the others count only if there's nothing else to go by.
 // A note counts only for its time in the part, or another tune's long last note could outweigh it.
-fn reference_from(readings: [Reading], part: Part) -> Reference? {
-  proved require every reading in readings { part.overlaps(reading.span) }
+fn reference_from(events: [Event]) -> Reference? {
+  proved require every event in events { event.start < event.end }
 
-  claim (result is none) == every reading in readings { reading.span.pitch is none }
+  claim (result is none) == every event in events { event.note is none }
   claim if result is some(found) { -50 <= found <= 50 }
   claim every fiddle in -50..50 {
-    if agree_with(readings, fiddle) and result is some(found) { agree_with(readings, found) }
-  }
-
-  mains = readings.filter(reading => reading.span.pitch is not none and reading.role == :main)
-  witnesses = if mains.is_empty() { readings } else { mains }
-  tuning.find_reference(witnesses.map(reading => part.trim(reading.span)))
-}
-
-// A span with the pitch that it's to be tuned by, and its role if it's a note.
-data Reading { span: Span, role: Role? }
-
-spec fn Reading.is_of(self, span: Span, pitches: [Pitch?], ornament_ms: Int) -> Bool {
-  @span.start == span.start
-    and @span.end == span.end
-    and (@span.pitch is none) == (span.pitch is none)
-    and if @span.pitch is some(measured) {
-      @role is some(role)
-        and (role is :ornament) == (5 * (span.end - span.start) < ornament_ms)
-        and (role is not :slide or not spans.is_steady(pitches, span.start, span.end))
-        and span.end <= pitches.size
-        and (any frame in span.start..span.end { pitches[frame] == measured })
-        and is_tuning_of(measured, span, role, pitches)
+    if are_in_tune(measured_pitches(events), fiddle) and result is some(found) {
+      are_in_tune(measured_pitches(events), found)
     }
-}
-
-spec fn agree_with(readings: [Reading], fiddle: Int) -> Bool {
-  every reading in readings {
-    if reading.span.pitch is some(measured) { (measured - fiddle) % 100 == 0 }
-  }
-}
-
-fn reading_of(span: Span, pitches: [Pitch?], ornament_ms: Int) -> Reading {
-  claim if span.start < span.end
-      and span.is_measured(pitches)
-      and (span.pitch is not some(middle)
-        or spans.is_median(middle, pitches[span.start..span.end])) {
-    result.is_of(span, pitches, ornament_ms)
   }
 
-  if span.pitch is none { return Reading { span, role: none } }
-  role = role_of(span, pitches, ornament_ms)
-  held = if role is :main { slides.held_part(span, pitches) else span } else { span }
-  Reading { span: Span { ..span, pitch: held.pitch }, role }
+  mains = events.filter(event => event.note?.role == :main)
+  counted = if mains.is_empty() { events } else { mains }
+  tuning.find_reference(counted.filter_map(event => event.note.map(note => {
+    Witness { pitch: note.tuning.measured, frames: event.end - event.start }
+  })))
 }
 
-fn role_of(span: Span, pitches: [Pitch?], ornament_ms: Int) -> Role {
-  if span.size() * frame_ms < ornament_ms { return :ornament }
-  if slides.is_slide(span, pitches) { :slide } else { :main }
+fn named_against(events: [Event], reference: Reference) -> List<Event> {
+  claim measured_pitches(result) == measured_pitches(events)
+
+  events.map(event => Event {
+    ..event,
+    note: event.note.map(note => note.named_against(reference)),
+  })
 }

@@ -1,4 +1,5 @@
-// These tests go all the way from sound to notes.
+// These tests take whole phrases from sound to notes. Those on one subject, such as hum or slides,
+// are beside the module that deals with it.
 import ./hearing { Heard, expect_tune, heard, outline_of }
 import ./sounds { Player, played }
 import ./tunes { Tune }
@@ -19,23 +20,15 @@ test "a reel's quavers are main notes, even across octave leaps" {
   expect heard(reel).outline() == "D4 D5 D4 A4 A5 A3"
 }
 
-test "the line between ornaments and main notes can be moved for a slow air" {
-  air = played([(71.0, 100), (69.0, 300)])
-  expect heard(air).outline() == "B4 A4"
-  expect heard(air, ornament_ms: 150).outline() == "(B4) A4"
-}
-
-test "a note of exactly the limit is a main note" {
-  pitches: List<Pitch?> = List.filled(17, 6900)
-  expect role_of(Span { start: 3, end: 17, pitch: 6900 }, pitches, 70) == :main
-  expect role_of(Span { start: 3, end: 16, pitch: 6900 }, pitches, 70) == :ornament
-}
-
 test "a high fiddle's player is measured against the fiddle" {
   result = heard(played([(69.32, 150), (72.72, 150), (76.32, 150), (78.12, 150)]))
   expect result.reference == 32
   expect result.outline() == "A4 C5 E5 F#5"
   for at, cents in [0, 40, 0, -20] { expect (result.notes()[at].tuning.cents - cents).abs() <= 1 }
+}
+
+test "there's no reference if everything is unpitched" {
+  expect reference_from([Event { start: 0, end: 9, note: none }]) is none
 }
 
 test "a burst of noise and a rest are unpitched, and the notes around them are timed to 10 ms" {

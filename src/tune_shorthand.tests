@@ -2,8 +2,9 @@
 // ms of D5, 200 ms of a Bb4 that's 30 cents flat, and a slide of 90 ms through C5.
 import math { tau }
 import ./listings
+import ./notes { Note, Role }
 import ./sounds
-import ./transcription { Event, Note, Role }
+import ./transcription { Event }
 import ./tuning { Tuning }
 
 data Played { pitch: Int?, ms: Int, is_slide: Bool }

@@ -2,7 +2,6 @@
 part proofs/tuning
 
 import ./pitch { Pitch, semitone }
-import ./spans { Span }
 
 // How many cents the fiddle's A is above 440 Hz.
 pub type Reference = Int where -1200 <= it <= 1200
@@ -75,32 +74,39 @@ const open_string_weight = 8
 // A note that's this far out of tune with a reference says nothing for it.
 const max_support_cents = 25
 
-// Each note lasts for a frame or more, and is a whole number of semitones from the reference.
-pub spec fn are_in_tune(all: [Span], reference: Int) -> Bool {
-  every span in all {
-    if span.pitch is some(found) { span.start < span.end and (found - reference) % 100 == 0 }
-  }
+// A note that has a say in the reference, and how many frames it counts for.
+pub data Witness { pitch: Pitch, frames: Size } where frames > 0
+
+// Each pitch is a whole number of semitones from the reference.
+pub spec fn are_in_tune(pitches: [Pitch], reference: Int) -> Bool {
+  every found in pitches { (found - reference) % 100 == 0 }
 }
+
+spec fn pitches_of(all: [Witness]) -> [Pitch] { all.map(witness => witness.pitch) }
 
 // Returns the reference that the notes agree with best, or none if there are no notes. It isn't an
 // average, which a player's flat thirds would drag down.
-pub fn find_reference(all: [Span]) -> Reference? {
-  claim (result is none) == every span in all { span.pitch is none }
+pub fn find_reference(all: [Witness]) -> Reference? {
+  claim (result is none) == all.is_empty()
   claim if result is some(found) { -50 <= found <= 50 }
 
   // However the fiddle is tuned, a player who's in tune with it is never found to be sharp or flat.
   claim every fiddle in -50..50 {
-    if are_in_tune(all, fiddle) and result is some(found) { are_in_tune(all, found) }
+    if are_in_tune(pitches_of(all), fiddle) and result is some(found) {
+      are_in_tune(pitches_of(all), found)
+    }
   }
 
-  if all.all(span => span.pitch is none) { return none }
+  if all.is_empty() { return none }
   candidates = List.filled_by(semitone + 1, at => Reference(at - semitone / 2))
   best = candidates.max_by(reference => {
     (is_peak(all, reference), agreement(all, reference), -reference.abs())
   })
 
   prove every fiddle in -50..50 {
-    if are_in_tune(all, fiddle) and best is some(found) { are_in_tune(all, found) }
+    if are_in_tune(pitches_of(all), fiddle) and best is some(found) {
+      are_in_tune(pitches_of(all), found)
+    }
   } by {
     if best is some(found) {
       own_tuning_peaks(all, fiddle)
@@ -114,23 +120,23 @@ pub fn find_reference(all: [Span]) -> Reference? {
 
 // At either end of the range, the agreement may still be rising toward a reference that's out of
 // range, at which the notes would be open strings. Stopping there would put them all out of tune.
-fn is_peak(all: [Span], reference: Reference) -> Bool {
+fn is_peak(all: [Witness], reference: Reference) -> Bool {
   claim result == peaks_at(all, reference)
 
   here = agreement(all, reference)
   here > 0 and here >= agreement(all, reference - 1) and here >= agreement(all, reference + 1)
 }
 
-fn agreement(all: [Span], reference: Reference) -> Int {
+fn agreement(all: [Witness], reference: Reference) -> Int {
   claim result == exact_agreement(all, reference)
 
-  all.sum(span => support(span, reference))
+  all.sum(witness => support(witness, reference))
 }
 
-fn support(span: Span, reference: Reference) -> Int {
-  claim result == exact_support(span, reference)
+fn support(witness: Witness, reference: Reference) -> Int {
+  claim result == exact_support(witness, reference)
 
-  tuning = Tuning(span.pitch else return 0, reference)
+  tuning = Tuning(witness.pitch, reference)
   weight = if open_strings.has(tuning.note) { open_string_weight } else { 1 }
-  span.size() * weight * max(max_support_cents - tuning.cents.abs(), 0)
+  witness.frames * weight * max(max_support_cents - tuning.cents.abs(), 0)
 }

@@ -16,9 +16,7 @@ test named {
 }
 
 fn found_in(pitches: [Int]) -> Reference? {
-  find_reference(List.filled_by(pitches.size, at => {
-    Span { start: 20 * at, end: 20 * at + 20, pitch: Pitch(pitches[at]) }
-  }))
+  find_reference(pitches.map(found => Witness { pitch: Pitch(found), frames: 20 }))
 }
 
 test "the fiddle's tuning is told apart from the player's, up to a quarter tone either way" {
@@ -35,18 +33,15 @@ test "a tune with no open strings goes by the notes that agree" {
 
 test "a long note counts for more than an ornament" {
   expect find_reference([
-    Span { start: 0, end: 4, pitch: 7380 },
-    Span { start: 4, end: 8, pitch: 7880 },
-    Span { start: 8, end: 60, pitch: 7110 },
+    Witness { pitch: 7380, frames: 4 },
+    Witness { pitch: 7880, frames: 4 },
+    Witness { pitch: 7110, frames: 52 },
   ]) == 10
 }
 
 test "a tie goes to the reference that's nearer 440 Hz" { expect found_in([6905, 7615]) == 5 }
 
-test "there's no reference without a note" {
-  expect find_reference([]) is none
-  expect find_reference([Span { start: 0, end: 9, pitch: none }]) is none
-}
+test "there's no reference without a note" { expect find_reference([]) is none }
 
 test "a note beside an open string isn't taken for that string, played out of tune" {
   expect found_in([7670]) == -30
