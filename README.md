@@ -275,7 +275,9 @@ Telling slurred notes apart is only tested.
 - Each note keeps a pitch that was measured in it, beside its nearest note. That note, the cents
   and the reference add up to exactly that pitch.
 - That pitch is the median of the note's frames, or for a main note, of a part that lasts 100 ms or
-  more. Whether a note was slid into, and which part is held, is only tested.
+  more. A note whose frames are all under 42 cents apart can't have been slid into, and always has
+  the median of them all. For a wider main note, whether it was slid into, and which part is held,
+  is only tested.
 - A reference that's given is the one that's used. Any other is within a quarter tone of 440 Hz.
 - If none is given, and the part's notes are measured as whole semitones apart, to the cent, each is
   shown as 0 cents, however the fiddle is tuned, and whatever is on the rest of the tape. Real

@@ -24,6 +24,9 @@ pub spec fn Note.fits(self, span: Span, pitches: [Pitch?], ornament_ms: Int) -> 
     and span.end <= pitches.size
     and (any frame in span.start..span.end { pitches[frame] == @tuning.measured })
     and is_tuning_of(@tuning.measured, span, @role, pitches)
+    and if slides.is_too_level(span, pitches) {
+      spans.is_median(@tuning.measured, pitches[span.start..span.end])
+    }
 }
 
 // Returns none for an unpitched span. The note is named against A = 440 Hz, since the fiddle's own

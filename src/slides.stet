@@ -74,6 +74,11 @@ const min_hold_frames = 20
 // From one side to the other of a vibrato of 15 cents each way.
 const max_waver_cents = 30
 
+// The note can't have been slid into, since its frames are all under 42 cents apart.
+pub spec fn is_too_level(note: Span, pitches: [Pitch?]) -> Bool {
+  spans.are_nearer_than(42, pitches, note.start, note.end)
+}
+
 // If the note slides into a pitch and holds it, returns the part that's held, with its own median.
 pub fn held_part(note: Span, pitches: [Pitch?]) -> Span? {
   claim if result is some(held) {
@@ -83,6 +88,8 @@ pub fn held_part(note: Span, pitches: [Pitch?]) -> Span? {
       and held.is_measured(pitches)
       and spans.is_median(middle, pitches[held.start..held.end])
   }
+
+  claim if is_too_level(note, pitches) { result is none }
 
   cents = spans.measured_in(pitches, note.start, note.end)
   target = try likeliest_target(cents)

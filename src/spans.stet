@@ -42,13 +42,17 @@ pub spec fn is_median(middle: Int, pitches: [Pitch?]) -> Bool {
     and 2 * pitches.count(found => found is some(other) and other > middle) < pitches.size
 }
 
-// The frames from `start` up to `end` all have pitches, and no two are 60 cents apart.
-pub spec fn is_steady(pitches: [Pitch?], start: Int, end: Int) -> Bool {
+// The frames from `start` up to `end` all have pitches, and no two are that many cents apart.
+pub spec fn are_nearer_than(cents: Int, pitches: [Pitch?], start: Int, end: Int) -> Bool {
   0 <= start < end <= pitches.size and every one in start..end {
     every other in start..end {
-      pitches[one] is some(a) and pitches[other] is some(b) and a - b < 60
+      pitches[one] is some(a) and pitches[other] is some(b) and a - b < cents
     }
   }
+}
+
+pub spec fn is_steady(pitches: [Pitch?], start: Int, end: Int) -> Bool {
+  are_nearer_than(60, pitches, start, end)
 }
 
 pub spec fn stands_alone(pitches: [Pitch?], start: Int, end: Int) -> Bool {

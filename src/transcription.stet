@@ -4,6 +4,7 @@ import ./frames { Frame }
 import ./notes { Note }
 import ./parts { Part }
 import ./pitch { Pitch }
+import ./slides
 import ./spans { Span }
 import ./tuning { Reference, Witness, are_in_tune }
 
@@ -115,6 +116,18 @@ pub fn transcribe(frames: [Frame], part: Part, settings: Settings) -> Transcript
       any span in whole_spans(frames) {
         event.is_cut_from(span, part)
           and notes.is_tuning_of(note.tuning.measured, span, note.role, note_pitches(frames))
+      }
+    }
+  }
+
+  // A note whose frames are all under 42 cents apart has the median of them all.
+  claim every event in result.events {
+    if event.note is some(note) {
+      any span in whole_spans(frames) {
+        event.is_cut_from(span, part)
+          and if slides.is_too_level(span, note_pitches(frames)) {
+            spans.is_median(note.tuning.measured, note_pitches(frames)[span.start..span.end])
+          }
       }
     }
   }
