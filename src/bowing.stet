@@ -2,8 +2,7 @@
 //
 // A smooth change of bow doesn't disturb the pitch, so only a dip in loudness shows that there are
 // two quavers and not one crotchet.
-import ./cuts { max_blur_frames }
-import ./frames { Frame }
+import ./frames { Frame, max_blur_frames }
 import ./pitch { Pitch }
 import ./spans { Span }
 
@@ -50,8 +49,8 @@ pub fn part_repeated_notes(pitches: [Pitch?], frames: [Frame]) -> List<Pitch?> {
   // The dip has to be inside one note. A tap is also quieter than the notes around it, and has no
   // frame to spare.
   var parted = copy pitches
-  all = spans.divide(pitches)
-  for note in all.filter(span => span.pitch is not none) {
+  spec all = spans.divide(pitches)
+  for note in spans.notes_in(pitches) {
     invariant every done, found in parted {
       found == pitches[done] or (found is none and is_bow_change(done, all, frames))
     }

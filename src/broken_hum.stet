@@ -23,9 +23,6 @@ const max_fade_ratio = 1.4
 // 20 ms, which is a whole cycle of the mains.
 const cycle_frames = 4
 
-// Under 70 ms.
-const max_stray_frames = 13
-
 // A played note repeats at least this well, unless it's all but lost in hiss.
 const hissy_limit = 50
 
@@ -99,7 +96,7 @@ fn is_other_note(sound: Span, heard: Pitch, frames: [Frame]) -> Bool {
   dips = frames[sound.middle()].dips
   is_hissy = not dips.any(dip => is_one_pitch(dip.pitch, other) and dip.aperiodicity <= hissy_limit)
   is_slip = other < heard - semitone and dips.any(dip => (dip.pitch - heard).abs() <= semitone)
-  is_stray = sound.size() <= max_stray_frames and (other - heard).abs() <= semitone
+  is_stray = sound.is_brief() and (other - heard).abs() <= semitone
   not (is_hissy and (is_slip or is_stray))
 }
 

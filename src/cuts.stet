@@ -3,7 +3,7 @@
 // A cut that's an octave or a twelfth above the note before it also repeats at that note's pitch,
 // so the path takes it for roughness. Only what comes next tells the two apart: a cut leads
 // straight into a note a little below it.
-import ./frames { Frame }
+import ./frames { Frame, max_blur_frames, rest_share }
 import ./pitch { Pitch, semitone }
 import ./spans { Span }
 
@@ -11,17 +11,8 @@ import ./spans { Span }
 // could be listed as a note that nobody played.
 const min_cut_frames = 2
 
-// Under 70 ms. The path doesn't take anything longer for a slip.
-const max_cut_frames = 13
-
 // From here on, a fall is nearer to six semitones than to five.
 const fall_limit_cents = 5 * semitone + semitone / 2
-
-// The change from one pitch to the next can blur this many frames.
-pub const max_blur_frames = 3
-
-// 15 dB. A short rest leaves no more frames unpitched than a blur does, but it's this much quieter.
-pub const rest_share = 0.03
 
 // Rule 7, in numbers of its own. The frame is in a pitch of 10 to 65 ms that leads straight into
 // the path's next note, one to five semitones below it. Nothing here looks at the note before.
@@ -61,9 +52,9 @@ pub fn restore(tracked: [Pitch?], own: [Pitch?], frames: [Frame]) -> List<Pitch?
       }
   }
 
-  path_spans = spans.divide(tracked)
+  spec path_spans = spans.divide(tracked)
   own_spans = spans.divide(own, min_cut_frames)
-  notes = path_spans.filter(span => span.pitch is not none)
+  notes = spans.notes_in(tracked)
   var pitches = copy tracked
   for position, span in own_spans {
     invariant every at, found in pitches {
@@ -87,12 +78,13 @@ pub fn restore(tracked: [Pitch?], own: [Pitch?], frames: [Frame]) -> List<Pitch?
   pitches
 }
 
+// A cut is brief, and the path doesn't take anything longer for a slip.
 pub fn is_cut(span: Span, notes: [Span], frames: [Frame]) -> Bool {
   // A note that ends within a frame or two of the span is only what the path made of it.
   position = notes.partition_point(note => note.end < span.end + spans.min_note_frames)
   next = notes.get(position) else return false
   (some(from), some(to)) = (span.pitch, next.pitch) else return false
-  span.size() <= max_cut_frames
+  span.is_brief()
     and spans.min_step_cents <= from - to < fall_limit_cents
     and leads_straight_into(span, next, frames)
 }

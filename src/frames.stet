@@ -12,6 +12,12 @@ pub const frame_ms = 5
 
 pub const frames_per_second = 1000 / frame_ms
 
+// The change from one pitch to the next can blur this many frames.
+pub const max_blur_frames = 3
+
+// 15 dB. A short rest leaves no more frames unpitched than a blur does, but it's this much quieter.
+pub const rest_share = 0.03
+
 // 90 dB. What the filter leaves under this share of the power is only rounding and interpolation.
 const rounding_share = 1e-9
 

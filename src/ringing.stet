@@ -2,8 +2,8 @@
 //
 // The wave doesn't repeat across a sudden fade, so what sounds on is cut off from its note by
 // unpitched frames. It would pass for a repeat of the note, but that it's so much fainter.
-import ./cuts { rest_share }
-import ./frames { Frame }
+import ./cuts
+import ./frames { Frame, rest_share }
 import ./pitch { Pitch, octave }
 import ./spans { Span }
 
@@ -15,10 +15,6 @@ const max_bend_cents = 80
 
 // 24 dB. An echo may favor one of its note's harmonics, but a louder sound there is a soft leap.
 const echo_share = 0.004
-
-// Where echoes cancel, the pitch can bend further. So what's under 70 ms and 24 dB down is taken
-// for an echo at any pitch.
-const max_scrap_frames = 13
 
 // The frame is a faint one of an earlier note's ringing or echo. This has numbers of its own.
 pub spec fn is_in_ringing(at: Int, all: [Span], frames: [Frame]) -> Bool {
@@ -63,8 +59,8 @@ pub fn drop_faint_repeats(pitches: [Pitch?], frames: [Frame]) -> List<Pitch?> {
     found == pitches[at] or (found is none and is_in_ringing(at, spans.divide(pitches), frames))
   }
 
-  all = spans.divide(pitches)
-  notes = all.filter(span => span.pitch is not none)
+  spec all = spans.divide(pitches)
+  notes = spans.notes_in(pitches)
   var kept = copy pitches, recent: Recent? = none
   for position, note in notes {
     invariant if recent is some(before) { all.has(before.loud.note) }
@@ -146,8 +142,10 @@ fn may_be_echo(note: Span, played: Played, frames: [Frame]) -> Bool {
       or is_scrap(note, played, frames))
 }
 
+// Where echoes cancel, the pitch can bend further. So what's brief and 24 dB down is taken for an
+// echo at any pitch.
 fn is_scrap(note: Span, played: Played, frames: [Frame]) -> Bool {
-  note.size() <= max_scrap_frames and played.drowns(frames, note.middle(), echo_share)
+  note.is_brief() and played.drowns(frames, note.middle(), echo_share)
 }
 
 // The note's edges may be louder, so long as they wouldn't be left as a note.

@@ -3,14 +3,10 @@
 // The wave doesn't repeat across a sudden change, so roughness that comes and goes at once is cut
 // off from its note by unpitched frames. The path holds it at the note's pitch, where it would pass
 // for a quick repeat of the note. But unlike a stroke of a treble, it also repeats higher up.
-import ./cuts { max_blur_frames }
-import ./frames { Frame }
+import ./frames { Frame, max_blur_frames }
 import ./pitch { Pitch }
 import ./spans { Span }
 import ./track
-
-// Under 70 ms. Anything longer is a main note, at the right pitch.
-const max_patch_frames = 13
 
 // Takes the pitch from the rough frames of each such patch, which leaves it like any other scratch.
 pub fn drop_patches(pitches: [Pitch?], frames: [Frame]) -> List<Pitch?> {
@@ -23,7 +19,7 @@ pub fn drop_patches(pitches: [Pitch?], frames: [Frame]) -> List<Pitch?> {
     found == pitches[at] or (found is none and pitches[at] != track.own_pitch(frames[at]))
   }
 
-  notes = spans.divide(pitches).filter(span => span.pitch is not none)
+  notes = spans.notes_in(pitches)
   var kept = copy pitches
   for position, note in notes {
     if is_patch(notes, position, pitches, frames) {
@@ -36,11 +32,12 @@ pub fn drop_patches(pitches: [Pitch?], frames: [Frame]) -> List<Pitch?> {
   kept
 }
 
-// If the note beside it is rough too, that's just the fiddle's tone, as it can be on the G string.
+// A patch is brief, since anything longer is a main note at the right pitch. If the note beside it
+// is rough too, that's just the fiddle's tone, as it can be on the G string.
 fn is_patch(notes: [Span], position: Int, pitches: [Pitch?], frames: [Frame]) -> Bool {
   note = notes[position]
   neighbors = notes[max(position - 1, 0)..min(position + 2, notes.size)]
-  note.size() <= max_patch_frames
+  note.is_brief()
     and is_rough(pitches, frames, note.middle())
     and neighbors.any(
       other => are_one_note(note, other) and not is_rough(pitches, frames, other.middle())

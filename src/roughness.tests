@@ -23,9 +23,7 @@ fn rough(pitch: Pitch, count: Size) -> Run {
 
 // The number of frames in each note that's left.
 fn sizes_left(runs: [Run]) -> List<Int> {
-  spans.divide(drop_patches(pitches_in(runs), frames_in(runs)))
-    .filter(span => span.pitch is not none)
-    .map(span => span.size())
+  spans.notes_in(drop_patches(pitches_in(runs), frames_in(runs))).map(span => span.size())
 }
 
 test "a rough patch is dropped, in a note's middle or at either end" {

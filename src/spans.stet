@@ -14,11 +14,15 @@ pub const min_step_cents = 60
 // A pitch that's held for fewer frames is only the blur between two notes.
 pub const min_note_frames = 3
 
+// Under 70 ms, which is as long as an ornament lasts. `--ornament-ms` doesn't move this.
+const max_brief_frames = 13
+
 // The frames from `start` up to but not including `end`. It's a note if it has a pitch.
 pub data Span { start: Size, end: Size, pitch: Pitch? }
 
 pub fn Span.size(self) -> Int { @end - @start }
 pub fn Span.middle(self) -> Int { (@start + @end) / 2 }
+pub fn Span.is_brief(self) -> Bool { @size() <= max_brief_frames }
 
 // The spans follow each other from frame 0 to `frame_count`, with no gap and no overlap.
 pub spec fn tile(spans: [Span], frame_count: Int) -> Bool {
@@ -139,6 +143,11 @@ pub fn divide(pitches: [Pitch?], min_frames: Int = min_note_frames) -> List<Span
   }
 
   spans
+}
+
+// Just the notes, without the unpitched stretches between them.
+pub fn notes_in(pitches: [Pitch?]) -> List<Span> {
+  divide(pitches).filter(span => span.pitch is not none)
 }
 
 // The median ignores a slide into the note, and the blur at its ends.

@@ -2,7 +2,7 @@
 //
 // A vibrato can bring two notes' frames as near each other as one note's are. But it moves the
 // pitch smoothly, as a slide does, so a step still shows as a sudden change.
-import ./cuts { max_blur_frames }
+import ./frames { max_blur_frames }
 import ./pitch { Pitch }
 
 // A step of 90 cents can measure this little where it goes against a quick vibrato.

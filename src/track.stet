@@ -7,7 +7,7 @@
 part proofs/track, proofs/leaps
 
 import ./cuts
-import ./frames { Frame }
+import ./frames { Frame, rest_share }
 import ./pitch { Pitch, semitone }
 import ./spans { Span }
 import ./yin { Dip }
@@ -174,7 +174,7 @@ fn is_after_rest(frames: [Frame], at: Int, hum: [Span]) -> Bool {
   if next_hum is some(stretch) and stretch.start <= at { return true }
 
   playing = min(recent[last].power, frames[at].power)
-  recent[last + 1..].any(frame => frame.power < cuts.rest_share * playing)
+  recent[last + 1..].any(frame => frame.power < rest_share * playing)
 }
 
 // There's a choice for each dip, in order, and then one for having no pitch.
