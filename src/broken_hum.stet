@@ -7,6 +7,7 @@ import ./frames { Frame }
 import ./hum { min_hum_frames, pitch_limit }
 import ./pitch { Pitch, semitone }
 import ./spans { Span }
+import ./steps { are_one_pitch }
 
 // A soft note may have a scratch or two. Below C4 it's taken for hum even with none.
 const min_breaks = 3
@@ -46,7 +47,7 @@ pub fn find(faint: [Span], frames: [Frame]) -> List<Span> {
 
     sounding = List
       .filled_by(stretch.size(), at => stretch.start + at)
-      .filter(at => sound_at[at].pitch is some(found) and is_one_pitch(found, heard))
+      .filter(at => sound_at[at].pitch is some(found) and are_one_pitch(found, heard))
     pitch = spans.median(sounding.map(at => sound_at[at].pitch), 0, sounding.size)
     needed = if pitch < pitch_limit { 1 } else { min_breaks }
     if count_breaks(sounding, frames) < needed { continue }
@@ -86,15 +87,14 @@ fn level_at(frames: [Frame], at: Int) -> F64 {
 
 fn are_within(a: F64, b: F64, ratio: F64) -> Bool { max(a, b) <= ratio * min(a, b) }
 
-fn is_one_pitch(a: Pitch, b: Pitch) -> Bool { (a - b).abs() < spans.min_step_cents }
-
 // A hum that barely repeats can be measured an octave low, or for a moment up to a semitone out.
 fn is_other_note(sound: Span, heard: Pitch, frames: [Frame]) -> Bool {
   other = sound.pitch else return false
-  if sound.size() < spans.min_note_frames or is_one_pitch(other, heard) { return false }
+  if sound.size() < spans.min_note_frames or are_one_pitch(other, heard) { return false }
 
   dips = frames[sound.middle()].dips
-  is_hissy = not dips.any(dip => is_one_pitch(dip.pitch, other) and dip.aperiodicity <= hissy_limit)
+  is_hissy =
+    not dips.any(dip => are_one_pitch(dip.pitch, other) and dip.aperiodicity <= hissy_limit)
   is_slip = other < heard - semitone and dips.any(dip => (dip.pitch - heard).abs() <= semitone)
   is_stray = sound.is_brief() and (other - heard).abs() <= semitone
   not (is_hissy and (is_slip or is_stray))

@@ -6,6 +6,7 @@
 import ./frames { Frame, max_blur_frames, rest_share }
 import ./pitch { Pitch, semitone }
 import ./spans { Span }
+import ./steps
 
 // Two frames are too few to be listed. But if they kept the wrong octave, they and a blurred frame
 // could be listed as a note that nobody played.
@@ -85,7 +86,7 @@ pub fn is_cut(span: Span, notes: [Span], frames: [Frame]) -> Bool {
   next = notes.get(position) else return false
   (some(from), some(to)) = (span.pitch, next.pitch) else return false
   span.is_brief()
-    and spans.min_step_cents <= from - to < fall_limit_cents
+    and steps.min_step_cents <= from - to < fall_limit_cents
     and leads_straight_into(span, next, frames)
 }
 

@@ -6,6 +6,7 @@
 import ./frames { Frame, max_blur_frames }
 import ./pitch { Pitch }
 import ./spans { Span }
+import ./steps
 import ./track
 
 // Takes the pitch from the rough frames of each such patch, which leaves it like any other scratch.
@@ -50,6 +51,5 @@ fn is_rough(pitches: [Pitch?], frames: [Frame], at: Int) -> Bool {
 
 fn are_one_note(a: Span, b: Span) -> Bool {
   (some(first), some(second)) = (a.pitch, b.pitch) else return false
-  (first - second).abs() < spans.min_step_cents
-    and max(a.start - b.end, b.start - a.end) <= max_blur_frames
+  steps.are_one_pitch(first, second) and max(a.start - b.end, b.start - a.end) <= max_blur_frames
 }

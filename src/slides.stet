@@ -7,9 +7,6 @@ import ./steps
 // end isn't.
 const min_travel_cents = 25
 
-// Between two frames, this is a jump and not a slide.
-const min_jump_cents = 30
-
 // From one side to the other of a vibrato of 35 cents each way.
 const max_swing_cents = 70
 
@@ -17,14 +14,10 @@ const max_swing_cents = 70
 pub fn is_slide(span: Span, pitches: [Pitch?]) -> Bool {
   claim if result { not spans.is_steady(pitches, span.start, span.end) }
 
-  next = (pitches.get(span.end) else return false) else return false
+  if not steps.is_smooth_at(pitches, span.end) { return false }
+
   cents = spans.measured_in(pitches, span.start, span.end)
   last = cents[cents.size - 1]
-  if (next - last).abs() >= min_jump_cents
-      or steps.size_near(pitches, span.end) >= steps.min_cents {
-    return false
-  }
-
   third = span.size() / 3
   early = spans.median(pitches, span.start, span.start + third)
   late = spans.median(pitches, span.end - third, span.end)
@@ -38,7 +31,7 @@ pub fn is_slide(span: Span, pitches: [Pitch?]) -> Bool {
   }
 
   direction = (last - early).sign()
-  spread(cents) >= spans.min_step_cents
+  spread(cents) >= steps.min_step_cents
     and direction * (late - start_of(cents)) >= min_travel_cents
     and keeps_moving(cents, direction)
 }

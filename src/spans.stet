@@ -5,11 +5,7 @@
 part proofs/spans
 
 import ./pitch { Pitch }
-import ./steps
-
-// Frames whose pitches are nearer than this belong to one note. That's wider than a vibrato's swing
-// from its center, and narrower than a tight semitone.
-pub const min_step_cents = 60
+import ./steps { min_step_cents, min_wavering_step_cents }
 
 // A pitch that's held for fewer frames is only the blur between two notes.
 pub const min_note_frames = 3
@@ -217,7 +213,7 @@ fn steady_pieces(pitches: [Pitch?]) -> List<Piece> {
 
 // If the frames part within one of a step even when they're all joined up together, it's put there.
 fn step_edges(pitches: [Pitch?], together: [Piece]) -> List<Int> {
-  steps.find(pitches).map(step => {
+  steps.find_jumps(pitches).map(step => {
     edge = together[together.partition_point(piece => piece.end < step - 1)].end
     if edge <= step + 1 { edge } else { step }
   })
@@ -260,9 +256,6 @@ fn joined(first: Piece, second: Piece, pitches: [Pitch?]) -> Piece? {
   Piece { start: first.start, end: second.end, total: first_total + second_total }
 }
 
-// A quaver has only part of a slow vibrato's cycle, so two quavers' means can be this near.
-const min_wavering_step_cents = 40
-
 // 100 ms. Beside anything briefer, a jump may be only a bend where the bow changes.
 const min_wavering_frames = 20
 
@@ -270,7 +263,7 @@ fn are_parted_by_step(first: Piece, second: Piece, pitches: [Pitch?]) -> Bool {
   claim if result { not is_steady(pitches, first.start, second.end) }
 
   min(first.size(), second.size()) >= min_wavering_frames
-    and steps.size_near(pitches, second.start) >= min_step_cents
+    and steps.jump_near(pitches, second.start) >= min_step_cents
     and spread(measured_in(pitches, first.start, second.end)) >= min_step_cents
 }
 
