@@ -10,30 +10,41 @@ const min_travel_cents = 25
 // From one side to the other of a vibrato of 35 cents each way.
 const max_swing_cents = 70
 
-// Whether the pitch keeps moving one way, and runs on into the next note without a jump.
+// Whether the pitch keeps moving one way, and runs on into the next note without a step.
 pub fn is_slide(span: Span, pitches: [Pitch?]) -> Bool {
   claim if result { not spans.is_steady(pitches, span.start, span.end) }
 
-  if not steps.is_smooth_at(pitches, span.end) { return false }
+  steps.is_smooth_at(pitches, span.end)
+    and travels(span, pitches)
+    and not may_be_bent_by_stop(span, pitches)
+}
 
+// Whether the pitch covers a step, and keeps moving one way as it does.
+fn travels(span: Span, pitches: [Pitch?]) -> Bool {
   cents = spans.measured_in(pitches, span.start, span.end)
-  last = cents[cents.size - 1]
-  third = span.size() / 3
-  early = spans.median(pitches, span.start, span.start + third)
-  late = spans.median(pitches, span.end - third, span.end)
-
-  // A sudden stop bends the last few frames, so there they don't show how far the pitch has gone.
-  following = pitches[span.end..].first_items(spans.min_note_frames)
-  if following.size < spans.min_note_frames or following.has(none) {
-    if (late - early).abs() <= max_swing_cents or held_part(span, pitches) is not none {
-      return false
-    }
-  }
-
-  direction = (last - early).sign()
+  (early, late) = outer_thirds(span, pitches)
+  direction = (cents[cents.size - 1] - early).sign()
   spread(cents) >= steps.min_step_cents
     and direction * (late - start_of(cents)) >= min_travel_cents
     and keeps_moving(cents, direction)
+}
+
+// A sudden stop bends the last few frames, which can then pass for the end of a slide. So if the
+// sound stops just after it, a slide has to go further than a vibrato does, and hold no pitch.
+fn may_be_bent_by_stop(span: Span, pitches: [Pitch?]) -> Bool {
+  following = pitches[span.end..].first_items(spans.min_note_frames)
+  if following.size == spans.min_note_frames and not following.has(none) { return false }
+
+  (early, late) = outer_thirds(span, pitches)
+  (late - early).abs() <= max_swing_cents or held_part(span, pitches) is not none
+}
+
+// The medians of the span's first third and its last.
+fn outer_thirds(span: Span, pitches: [Pitch?]) -> (Pitch, Pitch) {
+  third = span.size() / 3
+  early = spans.median(pitches, span.start, span.start + third)
+  late = spans.median(pitches, span.end - third, span.end)
+  (early, late)
 }
 
 // 115 ms, which a quaver has between the blurs at its ends.

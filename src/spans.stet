@@ -146,7 +146,8 @@ pub fn notes_in(pitches: [Pitch?]) -> List<Span> {
   divide(pitches).filter(span => span.pitch is not none)
 }
 
-// The median ignores a slide into the note, and the blur at its ends.
+// Unlike a mean, it's a pitch that was measured, and the blur at a note's ends hardly moves it. Of
+// two middle pitches, it's the higher.
 pub fn median(pitches: [Pitch?], start: Int, end: Int) -> Pitch {
   claim any frame in start..end { pitches[frame] == result }
   claim is_median(result, pitches[start..end])
@@ -168,11 +169,11 @@ fn Piece.size(self) -> Int { @end - @start }
 // The pieces tile the frames from `start` up to `end`, and one with a total has a pitch in each.
 spec fn are_pieces_of(pieces: [Piece], pitches: [Pitch?], start: Int, end: Int) -> Bool {
   (pieces.last()?.end else start) == end and every at, piece in pieces {
-    piece.start == (if at == 0 { start } else { pieces[at - 1].end }) and piece.is_sound(pitches)
+    piece.start == (if at == 0 { start } else { pieces[at - 1].end }) and piece.is_valid(pitches)
   }
 }
 
-spec fn Piece.is_sound(self, pitches: [Pitch?]) -> Bool {
+spec fn Piece.is_valid(self, pitches: [Pitch?]) -> Bool {
   @start < @end <= pitches.size
     and if @total is some(total) {
       (every frame in @start..@end { pitches[frame] is not none })
@@ -192,15 +193,43 @@ spec fn are_apart(first: Piece, second: Piece, pitches: [Pitch?]) -> Bool {
       >= 60
 }
 
-// The frames between two steps are joined up by themselves first, so that a vibrato can't draw the
-// start of one note into the note before.
+// Joins the frames up into pieces, each of which is one note or one unpitched frame.
 fn steady_pieces(pitches: [Pitch?]) -> List<Piece> {
   claim are_pieces_of(result, pitches, 0, pitches.size)
   claim every at in 1..result.size { are_apart(result[at - 1], result[at], pitches) }
 
   singles = List.filled_by(pitches.size, at => Piece { start: at, end: at + 1, total: pitches[at] })
+
+  // Joining by pitch alone is only a trial, since a vibrato can draw the start of one note into the
+  // note before. It's used to place the edges at the jumps.
+  trial = join_up(singles, pitches)
+  edges = steps.find_jumps(pitches).map(jump => edge_at(jump, trial))
+
+  // So each run of frames between two edges is joined up by itself, and gets a mean of its own.
+  runs = join_between(edges, singles, pitches)
+
+  // A jump doesn't always begin a new note, so the runs are then joined where their means agree.
+  join_up(runs, pitches)
+}
+
+// A jump is blurred, so it's only found to within a frame. If one of the trial's pieces ends that
+// near it, that end is the better edge, since it's where the pitch left the note.
+fn edge_at(jump: Int, trial: [Piece]) -> Int {
+  end = trial[trial.partition_point(piece => piece.end < jump - 1)].end
+  if end <= jump + 1 { end } else { jump }
+}
+
+// Joins up the frames, which are a piece each, but never across an edge.
+fn join_between(edges: [Int], singles: [Piece], pitches: [Pitch?]) -> List<Piece> {
+  proved require singles.size == pitches.size,
+    every at, single in singles {
+      single == Piece { start: at, end: at + 1, total: pitches[at] }
+    }
+
+  claim are_pieces_of(result, pitches, 0, pitches.size)
+
   var pieces = List<Piece>(), start = 0
-  for end in step_edges(pitches, join_up(singles, pitches)) {
+  for end in edges {
     invariant are_pieces_of(pieces, pitches, 0, start)
 
     pieces.append(join_up(singles[start..end], pitches))
@@ -208,15 +237,7 @@ fn steady_pieces(pitches: [Pitch?]) -> List<Piece> {
   }
 
   pieces.append(join_up(singles[start..], pitches))
-  join_up(pieces, pitches)
-}
-
-// If the frames part within one of a step even when they're all joined up together, it's put there.
-fn step_edges(pitches: [Pitch?], together: [Piece]) -> List<Int> {
-  steps.find_jumps(pitches).map(step => {
-    edge = together[together.partition_point(piece => piece.end < step - 1)].end
-    if edge <= step + 1 { edge } else { step }
-  })
+  pieces
 }
 
 // Each part joins the piece before it if it's near that piece's mean, and the result may then join
@@ -234,7 +255,7 @@ fn join_up(parts: [Piece], pitches: [Pitch?]) -> List<Piece> {
     var piece = part
     while pieces.last() is some(last) and joined(last, piece, pitches) is some(longer) {
       invariant are_pieces_of(pieces, pitches, start, piece.start)
-      invariant piece.end == part.end and piece.is_sound(pitches)
+      invariant piece.end == part.end and piece.is_valid(pitches)
       invariant every i in 1..pieces.size { are_apart(pieces[i - 1], pieces[i], pitches) }
 
       piece = longer
@@ -252,14 +273,14 @@ fn joined(first: Piece, second: Piece, pitches: [Pitch?]) -> Piece? {
   (some(first_total), some(second_total)) = (first.total, second.total) else return none
   step = (first_total / first.size() - second_total / second.size()).abs()
   if step >= min_step_cents { return none }
-  if step >= min_wavering_step_cents and are_parted_by_step(first, second, pitches) { return none }
+  if step >= min_wavering_step_cents and are_parted_by_jump(first, second, pitches) { return none }
   Piece { start: first.start, end: second.end, total: first_total + second_total }
 }
 
 // 100 ms. Beside anything briefer, a jump may be only a bend where the bow changes.
 const min_wavering_frames = 20
 
-fn are_parted_by_step(first: Piece, second: Piece, pitches: [Pitch?]) -> Bool {
+fn are_parted_by_jump(first: Piece, second: Piece, pitches: [Pitch?]) -> Bool {
   claim if result { not is_steady(pitches, first.start, second.end) }
 
   min(first.size(), second.size()) >= min_wavering_frames

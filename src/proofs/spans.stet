@@ -56,7 +56,7 @@ proof fn alone_is_one_piece(pieces: [Piece], pitches: [Pitch?], start: Int, end:
 }
 
 proof fn steady_pieces_join(first: Piece, second: Piece, pitches: [Pitch?], start: Int, end: Int) {
-  require is_steady(pitches, start, end), first.is_sound(pitches), second.is_sound(pitches)
+  require is_steady(pitches, start, end), first.is_valid(pitches), second.is_valid(pitches)
   require start <= first.start, first.end == second.start, second.end <= end
 
   claim not are_apart(first, second, pitches)
@@ -79,7 +79,7 @@ spec fn lowest_at(pitches: [Pitch?], start: Int, end: Int) -> Int {
 }
 
 proof fn mean_is_within(piece: Piece, pitches: [Pitch?], low: Int) {
-  require piece.is_sound(pitches), low >= 0
+  require piece.is_valid(pitches), low >= 0
   require every at in piece.start..piece.end { low <= (pitches[at] else 0) <= low + 59 }
 
   claim if piece.total is some(total) { low <= total / (piece.end - piece.start) <= low + 59 }
