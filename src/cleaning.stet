@@ -3,7 +3,6 @@
 // The search gives a pitch to nearly every frame that repeats clearly. This takes it away again
 // where the frame is a change of bow, hum, a note's ringing or a rough patch, in that order.
 import ./bowing
-import ./broken_hum
 import ./frames { Frame }
 import ./hum
 import ./pitch { Pitch }
@@ -26,9 +25,7 @@ spec fn is_hushed(frames: [Frame], at: Int) -> Bool {
 }
 
 pub spec fn is_hum(frames: [Frame], at: Int) -> Bool {
-  parted = bowing.part_repeated_notes(track.follow(frames), frames)
-  faint = hum.faint_sounds(parted, frames)
-  hum.is_in_hum(at, faint, broken_hum.find(faint, frames))
+  hum.is_in_hum(at, bowing.part_repeated_notes(track.follow(frames), frames), frames)
 }
 
 // What the search finds, once it knows where any hum is.
