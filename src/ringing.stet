@@ -70,7 +70,6 @@ pub fn drop_faint_repeats(pitches: [Pitch?], frames: [Frame]) -> List<Pitch?> {
       for at in note.start..note.end {
         if before.loud.drowns(frames, at, rest_share) {
           prove is_faint_after(at, before.loud.note.end, before.loud.loudest, frames)
-          prove is_in_ringing(at, all, frames)
           kept[at] = none
         }
       }

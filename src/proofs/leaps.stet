@@ -81,8 +81,6 @@ proof fn plain_frames_are_level(
   steps_follow(frames, start, end)
   prove every step in first..first + end - start {
     step < repeating.size and repeating[step] == start + step - first
-  } by {
-    prove step_of(frames, start + step - first) == step
   }
 }
 
