@@ -7,9 +7,8 @@
 // 2. An unbroken hum is a second or more of one faint note below C4.
 // 3. A broken hum doesn't repeat clearly for long, because of hiss or its own harmonics. It's a
 //    second or more of faint sound at an even level, in which one pitch breaks off and comes back
-//    three times, or once below C4. A repeated note comes and goes too. But a player's strokes dip
-//    in loudness, a tune has other notes, and a last note dies away, and each of those rules it
-//    out.
+//    three times, or once below C4. A repeated note comes and goes too. But it's no hum if it dips
+//    in loudness as a player's strokes do, has other notes as a tune does, or dies away.
 // 4. Every frame of either kind is hum. So is any faint sound within a semitone of one, anywhere in
 //    the recording.
 import math

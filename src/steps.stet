@@ -4,12 +4,11 @@
 // each other as one note's are. It moves the pitch smoothly, as a slide does, so a step still shows
 // as a jump, which is a change in 15 ms beyond how the pitch moves just before and after.
 //
-// That gives four limits. The less that hangs on one, or the more that backs it up, the lower it
-// is:
-// - At 60 cents between their means, two runs of frames are two notes, with or without a jump.
-// - At 50 cents, a jump marks where a note may end. It doesn't part two notes by itself.
-// - At 40 cents between their means, two runs are two notes if a jump of the full 60 parts them.
-// - At 30 cents from one frame to the next, the pitch isn't sliding. That never parts notes.
+// Sixty cents is the only limit that parts notes by itself. Three lower ones serve it:
+// - A jump of 50 cents marks where a note may end, so the frames on each side get their own mean.
+// - Means that are 40 cents apart are two notes if there's a jump of the full 60 between them.
+// - A change of 30 cents in one frame is too quick for a slide. So a note doesn't slide into the
+//   next across that, or across a jump of 50.
 import ./frames { max_blur_frames }
 import ./pitch { Pitch }
 
